@@ -30,6 +30,7 @@ fn merge(spans: [Span]) -> List<Span> {
     invariant every time: Int { is_covered(merged, time) == is_covered(ordered[..at], time) }
     invariant merged.is_empty() == (at == 0)
     invariant at == 0 or merged[merged.size - 1].first <= ordered[at - 1].first
+
     if merged.last() is some(previous) and span.first <= previous.last + 1 {
       merged[merged.size - 1] = Span { first: previous.first, last: max(previous.last, span.last) }
     } else {

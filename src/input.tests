@@ -1,0 +1,16 @@
+expect dropouts("1970-01-01T01:00:02+01:00\r\n\n# note\n 7.25 # again\n7.25") == [2000, 7250, 7250]
+expect dropouts("\u{feff}-1\n") == [-1000]
+expect dropouts("").is_empty()
+expect dropouts("1\n\nnoon") fails BadLine { number: 3, problem: :bad_time }
+expect dropouts("1772442900000") fails BadLine { number: 1, problem: :bad_time }
+expect dropouts("2026-03-02T09:15:00") fails BadLine { number: 1, problem: :bad_time }
+
+expect spans("1, 2\n3\t3") == [Span { first: 1000, last: 2000 }, Span { first: 3000, last: 3000 }]
+expect spans("1") fails BadLine { number: 1, problem: :bad_span }
+expect spans("1,2,3") fails BadLine { number: 1, problem: :bad_span }
+expect spans("2 1") fails BadLine { number: 1, problem: :backwards }
+
+test "any text is either read or refused" (text: Text) {
+  _ = dropouts(text) catch BadLine(_) { [] }
+  _ = spans(text) catch BadLine(_) { [] }
+}

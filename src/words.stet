@@ -1,0 +1,26 @@
+// Times and durations, as the summary and the chart write them.
+import time
+import ./monitoring { Time }
+
+const units: [(Int, Str); 3] = [(86_400_000, "d"), (3_600_000, "h"), (60_000, "m")]
+
+// Writes milliseconds as "1h 37m 12.5s", rounded to a multiple of `step`.
+pub fn duration(ms: Int, step: Int = 1000) -> Text {
+  var left = (ms + step / 2) / step * step, parts = List<Text>()
+  for (size, symbol) in units {
+    if left >= size { parts.push("{left / size}{symbol}") }
+    left %= size
+  }
+
+  if left > 0 or parts.is_empty() { parts.push("{F64(left) / 1000.0}s") }
+  parts.join(" ")
+}
+
+expect duration(5_832_460, 100) == "1h 37m 12.5s"
+expect duration(86_399_600) == "1d"
+expect duration(90_005_000) == "1d 1h 5s"
+expect duration(0) == "0s"
+
+pub fn timestamp(at: Time) -> Text { "{time.Timestamp.of(Moment.from_ms(at))}" }
+
+expect timestamp(1_772_442_900_000) == "2026-03-02T09:15:00Z"
