@@ -1,0 +1,35 @@
+// Made-up records for the tests.
+import random
+import ./monitoring { Monitoring, Span, Time }
+
+pub const second = 1000
+pub const minute = 60_000
+pub const hour = 3_600_000
+pub const day = 86_400_000
+
+pub fn monitored(pairs: [(Int, Int)]) -> Monitoring {
+  Monitoring.of(pairs.map(((first, last)) => Span { first, last })) else panic("there are spans")
+}
+
+pub fn nonstop(days: Int) -> Monitoring { monitored([(0, days * day - 1)]) }
+
+pub fn office_hours(days: Int) -> Monitoring {
+  monitored(List.filled_by(days, d => (d * day + 9 * hour, d * day + 17 * hour)))
+}
+
+// The monitored expiries of a timer, each up to `jitter` late.
+pub fn timer(monitoring: Monitoring, period: Int, jitter: Int = 0) -> List<Time> {
+  var rng = random.new(period), times = List<Time>(), due = period / 3
+  while due <= monitoring.extent().last {
+    time = due + rng.between(0, jitter)
+    if monitoring.reading_at(time) is not none { times.push(time) }
+    due += period
+  }
+
+  times
+}
+
+pub fn noise(monitoring: Monitoring, count: Size, seed: Int) -> List<Time> {
+  var rng = random.new(seed)
+  List.filled_by(count, _ => monitoring.time_at(rng.below(monitoring.total))).sorted()
+}
