@@ -172,6 +172,8 @@ pub fn Search.curve(self, times: [Time]) -> List<Peak?> {
 
 // The top of each record's curve. This is far quicker than working out the curves.
 pub fn Search.best_scores(self, records: [List<Time>]) -> List<Score> {
+  claim result.size == records.size
+
   parallel.fold(
     @grid_count(),
     parts,

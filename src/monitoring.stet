@@ -45,6 +45,10 @@ fn merge(spans: [Span]) -> List<Span> {
 // monitoring runs. `readings` has what it shows as each span begins, and `total` at the end.
 pub type Monitoring { pub readonly spans: List<Span>, readings: List<Int>, pub readonly total: Int }
   claim @spans.size > 0 and are_apart(@spans)
+  claim @readings.size == @spans.size and @readings[0] == 0
+  claim every i, span in @spans {
+    @readings[i] + span.length() == if i + 1 < @spans.size { @readings[i + 1] } else { @total }
+  }
 
 // Returns none if there are no spans.
 pub fn Monitoring.of(given: [Span]) -> Monitoring? {
@@ -58,7 +62,11 @@ pub fn Monitoring.of(given: [Span]) -> Monitoring? {
   if given.is_empty() { return none }
   spans = merge(given)
   var readings = List<Int>(), total = 0
-  for span in spans {
+  for at, span in spans {
+    invariant readings.size == at and (if at == 0 { total } else { readings[0] }) == 0
+    invariant every i in 0..at {
+      readings[i] + spans[i].length() == if i + 1 < at { readings[i + 1] } else { total }
+    }
     readings.push(total)
     total += span.length()
   }
@@ -83,6 +91,7 @@ pub fn Monitoring.reading_at(self, time: Time) -> Int? {
 // The reverse of `reading_at`.
 pub fn Monitoring.time_at(self, reading: Int) -> Time {
   require 0 <= reading < @total
+  claim is_covered(@spans, result)
 
   index = @readings.partition_point(start => start <= reading) - 1
   @spans[index].first + reading - @readings[index]

@@ -1,0 +1,52 @@
+// Decides whether a record has a rhythm.
+import random
+import ./folding { Peak, Range, Search }
+import ./monitoring { Monitoring, Time }
+import ./score { Score }
+import ./shuffles
+
+// With fewer than 19, more than one random record in 20 would beat them all.
+pub type ShuffleCount = Int where 19 <= it <= 100_000
+
+// Lengths of time are in milliseconds.
+pub data Settings { range: Range, resolution: Int, shuffles: ShuffleCount, seed: Int }
+
+// Dropouts that are closer than this count as one.
+pub fn Settings.burst_gap(self) -> Int { min(120_000, @range.shortest / 4) }
+
+pub type Analysis {
+  pub readonly settings: Settings,
+  pub readonly bursts: Size,
+  pub readonly curve: List<Peak?>,
+  pub readonly best: Peak?,
+  pub readonly shuffle_scores: List<Score>,
+  pub readonly rhythm: Peak?,
+}
+  claim @shuffle_scores.size == @settings.shuffles
+  // There's a rhythm exactly when the record's best score beats that of every shuffle.
+  claim (@rhythm is not none) == (@best is some(peak) and @shuffle_scores.all(s => peak.score > s))
+
+pub fn Analysis.best_score(self) -> Score { @best?.score else 0 }
+
+pub fn Analysis.score_to_beat(self) -> Score {
+  @shuffle_scores.max() else panic("there are shuffles")
+}
+
+pub fn analyze(dropouts: [Time], monitoring: Monitoring, settings: Settings) -> Analysis {
+  var rng = random.new(settings.seed)
+  starts = shuffles.burst_starts(dropouts, monitoring, settings.burst_gap())
+  search = Search { monitoring, range: settings.range }
+  curve = search.curve(shuffles.unround(starts, monitoring, settings.resolution, edit rng))
+  best = curve.filter_map(peak => peak).max_by(peak => peak.score)
+
+  // Each shuffle gets the same search, so it has as many chances to be lucky as the record had.
+  var records = List<List<Time>>()
+  for _ in 0..settings.shuffles {
+    records.push(shuffles.scatter(starts.size, monitoring, edit rng))
+  }
+
+  shuffle_scores = search.best_scores(records)
+
+  rhythm = if best is some(peak) and shuffle_scores.all(s => peak.score > s) { peak } else { none }
+  Analysis { settings, bursts: starts.size, curve, best, shuffle_scores, rhythm }
+}

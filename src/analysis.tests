@@ -1,0 +1,48 @@
+import ./samples { day, hour, minute, monitored, noise, nonstop, office_hours, second, timer }
+
+fn settings(shortest: Int, longest: Int, resolution: Int = 1) -> Settings {
+  Settings { range: Range { shortest, longest }, resolution, shuffles: 19, seed: 1 }
+}
+
+test "a timer is found among three times as many other dropouts" {
+  monitoring = office_hours(12)
+  expiries = timer(monitoring, 197 * minute, minute)
+  dropouts = expiries + noise(monitoring, 3 * expiries.size, 1)
+  rhythm = analyze(dropouts, monitoring, settings(2 * hour, 2 * day)).rhythm else panic("missed")
+  expect (rhythm.period - F64(197 * minute)).abs() < F64(10 * second)
+}
+
+test "too few dropouts have no rhythm" {
+  dropouts = timer(nonstop(1), 5 * hour).first_items(each(0..3))
+  expect analyze(dropouts, nonstop(1), settings(4 * hour, 12 * hour)).rhythm is none
+}
+
+type Decoy = plain | flapping | bad_days | whole_minutes
+
+fn decoy(kind: Decoy, monitoring: Monitoring, seed: Int) -> List<Time> {
+  match kind {
+    :plain => noise(monitoring, 40, seed)
+    :flapping =>
+      noise(monitoring, 12, seed).flat_map(t => List<Time>.filled_by(30, i => t + i * 900))
+    :bad_days => noise(monitoring, 3, seed).flat_map(t => noise(monitored([(t, t + hour)]), 20, t))
+    :whole_minutes => noise(monitoring, 150, seed).map(t => t / minute * minute)
+  }
+}
+
+// With 19 shuffles, one record in 20 should pass by luck. More than 4 in 20 has a chance of 0.3%.
+test "records with no rhythm seldom pass for having one" {
+  set_time_limit(120s)
+  kind = each(Decoy.all)
+  monitoring = if kind == :whole_minutes { monitored([(0, 8 * hour)]) } else { office_hours(4) }
+  shortest = if kind == :whole_minutes { 4 * minute } else { 6 * hour }
+  var alarms = 0
+  for seed in 100..120 {
+    dropouts = decoy(kind, monitoring, seed)
+    chosen = settings(shortest, 6 * shortest, shuffles.apparent_resolution(dropouts))
+    if analyze(dropouts, monitoring, Settings { ..chosen, seed: -seed }).rhythm is not none {
+      alarms += 1
+    }
+  }
+
+  expect alarms <= 4
+}

@@ -1,0 +1,53 @@
+// Prepares a record so that it can fairly be compared with chance, and makes the chance records.
+import random { Rng }
+import ./monitoring { Monitoring, Time, is_covered }
+
+// The first dropout of each burst, in order. A burst ends after `gap` of quiet. That's measured on
+// the monitored clock, or a link that flaps all week would seem to start again every morning.
+pub fn burst_starts(dropouts: [Time], monitoring: Monitoring, gap: Int) -> List<Time> {
+  var starts = List<Time>(), previous: Int? = none
+  for time in dropouts.sorted() {
+    reading = monitoring.reading_at(time) else continue
+    is_same_burst = previous is some(earlier) and reading - earlier < gap
+    if not is_same_burst { starts.push(time) }
+    previous = reading
+  }
+
+  starts
+}
+
+// The step that the times seem to be rounded to. It's at most a minute, since a longer common step
+// may well be the rhythm itself.
+pub fn apparent_resolution(dropouts: [Time]) -> Int {
+  var step = 60_000
+  for time in dropouts { step = step.gcd(time - dropouts[0]) }
+  step
+}
+
+// Moves each monitored time to a random moment that could have been rounded to it. Without this,
+// the ticks of the logger's clock would be a rhythm that no shuffle has.
+pub fn unround(
+  times: [Time],
+  monitoring: Monitoring,
+  resolution: Int,
+  edit rng: Rng,
+) -> List<Time> {
+  var moved = List<Time>()
+  for time in times {
+    reading = monitoring.reading_at(time) else panic("only monitored times are searched")
+    nearby = reading - resolution / 2 + rng.below(resolution)
+    moved.push(monitoring.time_at(nearby.floor_mod(monitoring.total)))
+  }
+
+  moved.sorted()
+}
+
+// One shuffled record, in order. Every monitored moment is as likely as any other.
+pub fn scatter(count: Size, monitoring: Monitoring, edit rng: Rng) -> List<Time> {
+  claim result.size == count
+  claim every time in result { is_covered(monitoring.spans, time) }
+
+  var times = List<Time>()
+  for _ in 0..count { times.push(monitoring.time_at(rng.below(monitoring.total))) }
+  times.sorted()
+}

@@ -1,0 +1,24 @@
+import random
+import ./samples { monitored }
+
+test "a burst lasts until there's a gap of monitored quiet" {
+  monitoring = monitored([(0, 100), (500, 600)])
+  expect burst_starts([19, 1, 10, 10, 29, 98, 300, 502, 550], monitoring, 10) == [1, 29, 98, 550]
+}
+
+expect apparent_resolution([7000, 3_607_000]) == 60_000
+expect apparent_resolution([90_000, 0, 20_000]) == 10_000
+expect apparent_resolution([5, 6]) == 1
+
+test "unrounding fills the step around each time" {
+  var rng = random.new(1)
+  moved = unround(List<Time>.filled(200, 50), monitored([(0, 100)]), 4, edit rng)
+  expect Set.of(moved) == Set<Time>.of([48, 49, 50, 51])
+}
+
+test "a shuffle is sorted, and favors no span" {
+  var rng = random.new(1)
+  times = scatter(4000, monitored([(0, 99), (5000, 5299)]), edit rng)
+  expect times.is_sorted()
+  expect 900 < times.count(time => time < 100) < 1100
+}
