@@ -1,5 +1,6 @@
 // Decides whether a record has a rhythm.
 import random
+import ./beat { Beat, Record }
 import ./folding { Peak, Range, Search }
 import ./monitoring { Monitoring, Time }
 import ./score { Score }
@@ -20,7 +21,7 @@ pub type Analysis {
   pub readonly curve: List<Peak?>,
   pub readonly best: Peak?,
   pub readonly shuffle_scores: List<Score>,
-  pub readonly rhythm: Peak?,
+  pub readonly rhythm: Beat?,
 }
   claim @shuffle_scores.size == @settings.shuffles
   // There's a rhythm exactly when the record's best score beats that of every shuffle.
@@ -32,12 +33,25 @@ pub fn Analysis.score_to_beat(self) -> Score {
   @shuffle_scores.max() else panic("there are shuffles")
 }
 
+// Gaps in the monitoring give a true period look-alikes, which a coarse fold can't tell from it. So
+// this many of the highest peaks are polished before one is chosen.
+const finalists = 24
+
+// The best beat among the peaks that score above `to_beat`. There has to be one.
+fn best_beat(record: Record, peaks: [Peak], to_beat: Score) -> Beat {
+  winners = peaks.filter(peak => peak.score > to_beat).sorted_by(peak => -peak.score)
+  beats = winners.first_items(finalists).map(peak => record.polish(Beat.of(peak)))
+  beats.max_by(beat => record.score(beat)) else panic("a peak beat the shuffles")
+}
+
 pub fn analyze(dropouts: [Time], monitoring: Monitoring, settings: Settings) -> Analysis {
   var rng = random.new(settings.seed)
   starts = shuffles.burst_starts(dropouts, monitoring, settings.burst_gap())
   search = Search { monitoring, range: settings.range }
-  curve = search.curve(shuffles.unround(starts, monitoring, settings.resolution, edit rng))
-  best = curve.filter_map(peak => peak).max_by(peak => peak.score)
+  times = shuffles.unround(starts, monitoring, settings.resolution, edit rng)
+  curve = search.curve(times)
+  peaks = curve.filter_map(peak => peak)
+  best = peaks.max_by(peak => peak.score)
 
   // Each shuffle gets the same search, so it has as many chances to be lucky as the record had.
   var records = List<List<Time>>()
@@ -47,6 +61,14 @@ pub fn analyze(dropouts: [Time], monitoring: Monitoring, settings: Settings) -> 
 
   shuffle_scores = search.best_scores(records)
 
-  rhythm = if best is some(peak) and shuffle_scores.all(s => peak.score > s) { peak } else { none }
+  to_beat = shuffle_scores.max() else panic("there are shuffles")
+  var rhythm: Beat? = none
+  if best is some(peak) and peak.score > to_beat {
+    // Beats are compared on the unrounded times, where none can gain by the logger's ticks, and the
+    // winner is then fitted to the times as they were given.
+    record = Record { times, monitoring, resolution: max(settings.resolution, 1000) }
+    rhythm = Record { ..record, times: starts }.polish(best_beat(record, peaks, to_beat))
+  }
+
   Analysis { settings, bursts: starts.size, curve, best, shuffle_scores, rhythm }
 }

@@ -9,7 +9,7 @@ test "a timer is found among three times as many other dropouts" {
   expiries = timer(monitoring, 197 * minute, minute)
   dropouts = expiries + noise(monitoring, 3 * expiries.size, 1)
   rhythm = analyze(dropouts, monitoring, settings(2 * hour, 2 * day)).rhythm else panic("missed")
-  expect (rhythm.period - F64(197 * minute)).abs() < F64(10 * second)
+  expect (rhythm.period - F64(197 * minute)).abs() < F64(second)
 }
 
 test "too few dropouts have no rhythm" {

@@ -67,6 +67,7 @@ pub fn Monitoring.of(given: [Span]) -> Monitoring? {
     invariant every i in 0..at {
       readings[i] + spans[i].length() == if i + 1 < at { readings[i + 1] } else { total }
     }
+
     readings.push(total)
     total += span.length()
   }

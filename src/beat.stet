@@ -1,0 +1,132 @@
+// Fits an exact beat to the times, starting from a trial period that's only roughly right.
+import ./folding { Peak }
+import ./monitoring { Monitoring, Time }
+import ./score { Contrast, Score, min_repeats }
+
+pub const fewest_columns = 4
+
+// Repeats are due at `anchor + turn * period`, in milliseconds after monitoring began. Each has a
+// window around it, and `columns` such windows would fill a turn.
+pub data Beat { anchor: F64, period: F64, columns: Int }
+
+pub fn Beat.of(peak: Peak) -> Beat {
+  Beat { anchor: peak.center, period: peak.period, columns: peak.columns }
+}
+
+pub fn Beat.window(self) -> F64 { @period / F64(@columns) }
+
+// Counts in windows from the start of turn 0's.
+fn Beat.position(self, offset: Int) -> F64 { (F64(offset) - @anchor) / @window() + 0.5 }
+
+fn Beat.cell(self, offset: Int) -> Int {
+  @position(offset).floor().to_int() else panic("a window isn't empty")
+}
+
+// The turn whose window holds this offset, if there is one.
+pub fn Beat.turn_at(self, offset: Int) -> Int? {
+  cell = @cell(offset)
+  if cell.floor_mod(@columns) == 0 { cell / @columns } else { none }
+}
+
+// How many windows' worth of time lies between turn 0's and this offset.
+fn Beat.windows_before(self, offset: Int) -> F64 {
+  turns = @position(offset) / F64(@columns)
+  turns.floor() + min((turns - turns.floor()) * F64(@columns), 1.0)
+}
+
+// How a beat fares. `hit_turns` are those with a dropout in their window, in order.
+pub data Tally { contrast: Contrast, hit_turns: List<Int> }
+
+// The times are sorted and monitored. No window is tightened below `resolution`.
+pub data Record { times: [Time], monitoring: read Monitoring, resolution: Int }
+
+fn Record.offset(self, time: Time) -> Int { time - @monitoring.extent().first }
+
+// The turns whose windows were monitored at all, as runs from a first turn to just past a last.
+pub fn Record.monitored_turns(self, beat: Beat) -> List<(Int, Int)> {
+  var runs = List<(Int, Int)>()
+  for span in @monitoring.spans {
+    var from = beat.cell(@offset(span.first)).ceil_div(beat.columns)
+    if runs.last() is some((_, counted)) { from = max(from, counted) }
+    to = beat.cell(@offset(span.last)).floor_div(beat.columns) + 1
+    if from < to { runs.push((from, to)) }
+  }
+
+  runs
+}
+
+pub fn Record.tally(self, beat: Beat) -> Tally {
+  var cells = @times.map(time => beat.cell(@offset(time)))
+  cells.dedup()
+  hit_turns = cells.filter(cell => cell % beat.columns == 0).map(cell => cell / beat.columns)
+
+  var other_cells = F64(@monitoring.total) / beat.window()
+  for span in @monitoring.spans {
+    other_cells -= beat.windows_before(@offset(span.last) + 1)
+    other_cells += beat.windows_before(@offset(span.first))
+  }
+
+  contrast = Contrast {
+    hits: hit_turns.size,
+    cells: @monitored_turns(beat).sum(((from, to)) => to - from),
+    other_hits: cells.size - hit_turns.size,
+    other_cells,
+  }
+
+  Tally { contrast, hit_turns }
+}
+
+pub fn Record.score(self, beat: Beat) -> Score { @tally(beat).contrast.score() }
+
+// The same beat, with the width of window that scores best.
+fn Record.tighten(self, beat: Beat) -> Beat {
+  var choices: List<Beat> = [Beat { ..beat, columns: fewest_columns }]
+  loop {
+    columns = choices[choices.size - 1].columns
+    narrower = Beat { ..beat, columns: columns + columns / 4 }
+    if narrower.window() < F64(@resolution) { break }
+    choices.push(narrower)
+  }
+
+  choices.max_by(choice => @score(choice)) else panic("there's a choice")
+}
+
+// A least-squares line through the time that's nearest each repeat. It looks beyond the window, or
+// a period that's a little off would never see the repeats that have drifted out.
+fn Record.refit(self, beat: Beat) -> Beat {
+  var errors = Map<Int, F64>()
+  for time in @times {
+    since = F64(@offset(time)) - beat.anchor
+    turn = (since / beat.period).round().to_int() else panic("a period isn't zero")
+    error = since - F64(turn) * beat.period
+    if error.abs() > beat.window() { continue }
+    edit nearest = errors.get_or_insert(turn, error)
+    if error.abs() < nearest.abs() { nearest = error }
+  }
+
+  if errors.size < min_repeats { return beat }
+  mean_turn = F64(errors.keys().sum()) / F64(errors.size)
+  var total = 0.0, covariance = 0.0, variance = 0.0
+  for turn, error in errors {
+    total += error
+    covariance += (F64(turn) - mean_turn) * error
+    variance += (F64(turn) - mean_turn).powi(2)
+  }
+
+  slope = covariance / variance
+  anchor = beat.anchor + total / F64(errors.size) - slope * mean_turn
+  Beat { ..beat, anchor, period: beat.period + slope }
+}
+
+const polishing_rounds = 6
+
+pub fn Record.polish(self, rough: Beat) -> Beat {
+  var beat = rough
+  for _ in 0..polishing_rounds {
+    better = @tighten(@refit(beat))
+    if @score(better) == 0 { break }
+    beat = better
+  }
+
+  beat
+}
