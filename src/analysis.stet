@@ -5,6 +5,7 @@ import ./folding { Peak, Range, Search }
 import ./monitoring { Monitoring, Time }
 import ./score { Score }
 import ./shuffles
+import ./spacing
 
 // With fewer than 19, more than one random record in 20 would beat them all.
 pub type ShuffleCount = Int where 19 <= it <= 100_000
@@ -67,7 +68,8 @@ pub fn analyze(dropouts: [Time], monitoring: Monitoring, settings: Settings) -> 
     // Beats are compared on the unrounded times, where none can gain by the logger's ticks, and the
     // winner is then fitted to the times as they were given.
     record = Record { times, monitoring, resolution: max(settings.resolution, 1000) }
-    rhythm = Record { ..record, times: starts }.polish(best_beat(record, peaks, to_beat))
+    beat = spacing.true_spacing(record, best_beat(record, peaks, to_beat), settings.burst_gap())
+    rhythm = Record { ..record, times: starts }.polish(beat)
   }
 
   Analysis { settings, bursts: starts.size, curve, best, shuffle_scores, rhythm }

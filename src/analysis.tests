@@ -12,6 +12,14 @@ test "a timer is found among three times as many other dropouts" {
   expect (rhythm.period - F64(197 * minute)).abs() < F64(second)
 }
 
+test "the true spacing is found, whether it's inside the range, below it or above it" {
+  monitoring = nonstop(6)
+  period = each(41, 197, 611) * minute
+  dropouts = timer(monitoring, period, 20 * second) + noise(monitoring, 5, 1)
+  rhythm = analyze(dropouts, monitoring, settings(3 * hour, 6 * hour)).rhythm else panic("missed")
+  expect (rhythm.period - F64(period)).abs() < F64(2 * second)
+}
+
 test "too few dropouts have no rhythm" {
   dropouts = timer(nonstop(1), 5 * hour).first_items(each(0..3))
   expect analyze(dropouts, nonstop(1), settings(4 * hour, 12 * hour)).rhythm is none

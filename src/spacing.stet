@@ -1,0 +1,103 @@
+// Dropouts that line up at one period also line up at its half, and in two lines at its double.
+// This module picks the true spacing among those, even if it lies outside the searched range.
+import ./beat { Beat, Record, fewest_columns }
+import ./score { Contrast, min_repeats }
+
+// The fraction of the period that scores best, which is the whole unless repeats also fall between
+// the beats. Periods below `shortest` aren't tried.
+fn best_fraction(record: Record, beat: Beat, shortest: Int) -> Beat {
+  var choices: List<Beat> = [beat]
+  for parts in 2..=beat.columns / fewest_columns {
+    period = beat.period / F64(parts)
+    if period < F64(shortest) { break }
+    choices.push(Beat { ..beat, period, columns: beat.columns / parts })
+  }
+
+  choices.max_by(choice => record.score(choice)) else panic("there's a choice")
+}
+
+// The beat that keeps one turn in every `step`, starting from `turn`.
+fn every_nth(beat: Beat, step: Int, turn: Int) -> Beat {
+  anchor = beat.anchor + F64(turn) * beat.period
+  Beat { anchor, period: beat.period * F64(step), columns: beat.columns * step }
+}
+
+// Wound at `step` times the period, the turns with the same remainder form one line.
+data Line { remainder: Int, hits: Int }
+
+// The lines that have enough hits to count, fullest first.
+fn lines_of(hit_turns: [Int], step: Int) -> List<Line> {
+  var hits = Map<Int, Int>()
+  for turn in hit_turns { hits.increment(turn.floor_mod(step)) }
+  lines = hits.map((remainder, count) => Line { remainder, hits: count })
+  lines.filter(line => line.hits >= min_repeats).sorted_by(line => -line.hits)
+}
+
+// Branches with the same timer each draw a line, and a short period may pass through several.
+const most_lines = 16
+
+// What a line has to add to the score, so that picking it out of `step` others wasn't just luck.
+fn line_cost(step: Int) -> F64 { 100.0 * (F64(step).ln() + 3.0) }
+
+// The multiple of the period whose few lines explain the dropouts best, if that's clearly better
+// than every turn does. A stray dropout on one of the other turns doesn't stop it.
+fn best_multiple(record: Record, beat: Beat) -> Beat {
+  tally = record.tally(beat)
+  [first, .., last] = tally.hit_turns else return beat
+  runs = record.monitored_turns(beat)
+  whole = tally.contrast
+  var best = beat, to_beat = F64(whole.score())
+
+  // Past this step, the lines would be too few or too short to hold half of the hits.
+  for step in 2..=min((last - first) / 2, 2 * most_lines * (last - first) / whole.hits) {
+    lines = lines_of(tally.hit_turns, step)
+    var hits = 0, cells = 0
+    for index, line in lines.first_items(most_lines) {
+      hits += line.hits
+      for (from, to) in runs {
+        cells += (to - line.remainder).ceil_div(step) - (from - line.remainder).ceil_div(step)
+      }
+
+      other_hits = whole.other_hits + whole.hits - hits
+      other_cells = whole.other_cells + F64(whole.cells - cells)
+      merit = F64(Contrast { hits, cells, other_hits, other_cells }.score())
+        - F64(index + 1) * line_cost(step)
+      if merit > to_beat {
+        (best, to_beat) = (every_nth(beat, step, lines[0].remainder), merit)
+      }
+    }
+  }
+
+  best
+}
+
+spec fn is_common_step(turns: [Int], step: Int) -> Bool {
+  every turn in turns { (turn - turns[0]) % step == 0 }
+}
+
+// The longest step that leads from the first turn to each of the others, or 0 if they're all one.
+fn longest_step(turns: [Int]) -> Int {
+  claim result >= 0 and (result == 0) == every turn in turns { turn == turns[0] }
+  claim if result > 0 { is_common_step(turns, result) }
+  claim every step: Int {
+    if step > 0 and is_common_step(turns, step) { result % step == 0 }
+  }
+
+  var longest = 0
+  for turn in turns { longest = longest.gcd(turn - turns[0]) }
+  longest
+}
+
+// If the hits only ever fall on every nth turn, the longer period explains the very same dropouts.
+// That's the spacing that was seen, even if the turns between were never monitored.
+fn skip_empty_turns(record: Record, beat: Beat) -> Beat {
+  turns = record.tally(beat).hit_turns
+  step = longest_step(turns)
+  if step > 1 { every_nth(beat, step, turns[0]) } else { beat }
+}
+
+// Fractions come first, so that the multiples are judged on every repeat that there is.
+pub fn true_spacing(record: Record, beat: Beat, shortest: Int) -> Beat {
+  finest = record.polish(best_fraction(record, beat, shortest))
+  skip_empty_turns(record, record.polish(best_multiple(record, finest)))
+}
