@@ -16,13 +16,16 @@ pub data Settings { range: Range, resolution: Int, shuffles: ShuffleCount, seed:
 // Dropouts that are closer than this count as one.
 pub fn Settings.burst_gap(self) -> Int { min(120_000, @range.shortest / 4) }
 
+// Monitoring had `chances` to see a repeat, and `hits` of those had a dropout.
+pub data Rhythm { beat: Beat, hits: Int, chances: Int }
+
 pub type Analysis {
   pub readonly settings: Settings,
   pub readonly bursts: Size,
   pub readonly curve: List<Peak?>,
   pub readonly best: Peak?,
   pub readonly shuffle_scores: List<Score>,
-  pub readonly rhythm: Beat?,
+  pub readonly rhythm: Rhythm?,
 }
   claim @shuffle_scores.size == @settings.shuffles
   // There's a rhythm exactly when the record's best score beats that of every shuffle.
@@ -45,6 +48,12 @@ fn best_beat(record: Record, peaks: [Peak], to_beat: Score) -> Beat {
   beats.max_by(beat => record.score(beat)) else panic("a peak beat the shuffles")
 }
 
+fn fit_rhythm(record: Record, rough: Beat) -> Rhythm {
+  beat = record.polish(rough)
+  contrast = record.tally(beat).contrast
+  Rhythm { beat, hits: contrast.hits, chances: contrast.cells }
+}
+
 pub fn analyze(dropouts: [Time], monitoring: Monitoring, settings: Settings) -> Analysis {
   var rng = random.new(settings.seed)
   starts = shuffles.burst_starts(dropouts, monitoring, settings.burst_gap())
@@ -63,13 +72,13 @@ pub fn analyze(dropouts: [Time], monitoring: Monitoring, settings: Settings) -> 
   shuffle_scores = search.best_scores(records)
 
   to_beat = shuffle_scores.max() else panic("there are shuffles")
-  var rhythm: Beat? = none
+  var rhythm: Rhythm? = none
   if best is some(peak) and peak.score > to_beat {
     // Beats are compared on the unrounded times, where none can gain by the logger's ticks, and the
     // winner is then fitted to the times as they were given.
     record = Record { times, monitoring, resolution: max(settings.resolution, 1000) }
     beat = spacing.true_spacing(record, best_beat(record, peaks, to_beat), settings.burst_gap())
-    rhythm = Record { ..record, times: starts }.polish(beat)
+    rhythm = fit_rhythm(Record { ..record, times: starts }, beat)
   }
 
   Analysis { settings, bursts: starts.size, curve, best, shuffle_scores, rhythm }

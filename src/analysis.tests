@@ -9,7 +9,7 @@ test "a timer is found among three times as many other dropouts" {
   expiries = timer(monitoring, 197 * minute, minute)
   dropouts = expiries + noise(monitoring, 3 * expiries.size, 1)
   rhythm = analyze(dropouts, monitoring, settings(2 * hour, 2 * day)).rhythm else panic("missed")
-  expect (rhythm.period - F64(197 * minute)).abs() < F64(second)
+  expect (rhythm.beat.period - F64(197 * minute)).abs() < F64(second)
 }
 
 test "the true spacing is found, whether it's inside the range, below it or above it" {
@@ -17,7 +17,7 @@ test "the true spacing is found, whether it's inside the range, below it or abov
   period = each(41, 197, 611) * minute
   dropouts = timer(monitoring, period, 20 * second) + noise(monitoring, 5, 1)
   rhythm = analyze(dropouts, monitoring, settings(3 * hour, 6 * hour)).rhythm else panic("missed")
-  expect (rhythm.period - F64(period)).abs() < F64(2 * second)
+  expect (rhythm.beat.period - F64(period)).abs() < F64(2 * second)
 }
 
 test "too few dropouts have no rhythm" {

@@ -2,14 +2,26 @@
 import cli
 import io
 import system
+import ./analysis { Settings, ShuffleCount }
+import ./folding { Range }
 import ./input
-import ./monitoring { Monitoring }
+import ./monitoring { Monitoring, Time }
+import ./shuffles
 import ./summary
+import ./words
+
+type Period = Duration where it >= 1s, "has to be at least 1s"
+type Resolution = Duration where 1ms <= it <= 24h, "has to be from 1ms to 24h"
 
 // Searches dropout times for a hidden repeat interval, and draws them on a spiral as SVG.
 data Options {
   dropouts: cli.File,  // a time on each line, as 2026-03-02T09:15:00Z or Unix seconds
-  spans: cli.File,     // when monitoring ran, with a start and an end on each line
+  spans: cli.File,  // when monitoring ran, with a start and an end on each line
+  shortest: Period?,  // the shortest period to try (default 10m, or less for a short record)
+  longest: Period?,  // the longest period to try (default and at most half the record)
+  resolution: Resolution?,  // the step that times are rounded to (detected up to 1m)
+  shuffles: ShuffleCount = 99,  // how many shuffled records a rhythm has to beat
+  seed: Int = 1,  // chooses the shuffles
 }
 
 Options is cli.Cli { dropouts as "DROPOUTS", spans as "SPANS" }
@@ -26,12 +38,35 @@ fn load<T: Owned>(path: Path, parse: fn(Str) -> T fails input.BadLine) -> T {
   }
 }
 
+// Fills in the defaults, which depend on the record.
+fn choose_settings(options: Options, dropouts: [Time], monitoring: Monitoring) -> Settings {
+  length = monitoring.extent().length()
+  resolution = options.resolution.map(step => step.ms()) else shuffles.apparent_resolution(dropouts)
+
+  // Three repeats take two periods.
+  longest = min(options.longest.map(period => period.ms()) else length, length / 2)
+  usual = min(max(min(600_000, length / 100), 4 * resolution), longest)
+  shortest = options.shortest.map(period => period.ms()) else max(usual, 1000)
+  if shortest > length / 2 {
+    message = "the record is too short for three repeats {words.duration(shortest)} apart"
+    fail Failure { exit_code: bad_input, message }
+  }
+
+  if shortest > longest {
+    fail Failure { exit_code: cannot_start, message: "--shortest is above --longest" }
+  }
+
+  range = Range { shortest, longest }
+  Settings { range, resolution, shuffles: options.shuffles, seed: options.seed }
+}
+
 fn run(options: Options) {
   dropouts = load(options.dropouts.path(), text => input.dropouts(text))
   spans = load(options.spans.path(), text => input.spans(text))
   monitoring = Monitoring.of(spans)
     else fail Failure { exit_code: bad_input, message: "there are no monitored spans" }
-  io.print_error(summary.record_lines(dropouts, monitoring).join("\n"))
+  found = analysis.analyze(dropouts, monitoring, choose_settings(options, dropouts, monitoring))
+  io.print_error(summary.text(dropouts, monitoring, found))
 }
 
 fn main() -> u8 {

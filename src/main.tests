@@ -1,11 +1,22 @@
 // These tests run the real main on a simulated machine.
 import server/scenarios { CommandResult, run_command }
 
+const timer: Text = List
+  .filled_by(27, i => 60 + 407 * i)
+  .filter(second => not (3600 < second < 7200))
+  .map(second => "{second}\n")
+  .join("")
+
 fn with_tool(scene: fn()) {
   scenarios.run(
     main,
     autostart: false,
-    files: [("few", "100\n5000\n7300\n"), ("spans", "0,3600\n7200,10800\n"), ("empty", "")],
+    files: [
+      ("few", "100\n5000\n7300\n"),
+      ("spans", "0,3600\n7200,10800\n"),
+      ("empty", ""),
+      ("timer", timer),
+    ],
     scene,
   )
 }
@@ -14,10 +25,44 @@ fn refusal(exit_code: u8, message: Str) -> CommandResult {
   CommandResult { exit_code, stderr: "spiral: {message}\n" }
 }
 
-test "the summary describes the record" with scenarios {
+const quick = "--shortest 5m --shuffles 19"
+
+test "a rhythm is announced with its evidence" with scenarios {
   with_tool(() => {
-    expect run_command("few spans").stderr
-      == "3 dropouts, with 2h monitored out of 3h.\nNot scored: 1 outside the monitored spans.\n"
+    expect run_command("timer spans {quick}").stderr == """
+      Dropouts repeat every 6m 47s.
+      18 of 18 monitored repeats had a dropout within 0.56s.
+      The best score, 92.40, beats all 19 shuffled records, whose best is 12.47.
+      18 dropouts in 18 bursts, with 2h monitored out of 3h.
+      Tried periods from 5m to 1h 30m, with times good to 1s and seed 1.
+
+      """
+  })
+}
+
+test "a record with no rhythm is said to have none" with scenarios {
+  with_tool(() => {
+    expect run_command("few spans {quick}").stderr == """
+      No rhythm found.
+      The best score, 0.00, was matched or beaten by 19 of 19 shuffled records.
+      3 dropouts in 2 bursts, with 2h monitored out of 3h.
+      Tried periods from 5m to 1h 30m, with times good to 20s and seed 1.
+      Not scored: 1 outside the monitored spans.
+
+      """
+    expect run_command("empty spans {quick}").stderr.starts_with("No rhythm found.")
+  })
+}
+
+test "options that can't be met are refused" with scenarios {
+  with_tool(() => {
+    expect run_command("few spans --shortest 2h")
+      == refusal(1, "the record is too short for three repeats 2h apart")
+    expect run_command("few spans --shortest 1h --longest 5m")
+      == refusal(2, "--shortest is above --longest")
+    for option in ["--shuffles 18", "--shortest 999ms", "--resolution 0s"] {
+      expect run_command("few spans {option}").exit_code == 2
+    }
   })
 }
 

@@ -1,16 +1,59 @@
-// What was found, in words.
+// What was found, in words. The terminal and the chart both show these.
+import ./analysis { Analysis }
 import ./monitoring { Monitoring, Time }
+import ./score
 import ./words
 
-pub fn record_lines(dropouts: [Time], monitoring: Monitoring) -> List<Text> {
+pub const no_rhythm = "No rhythm found"
+
+pub fn headline(analysis: Analysis) -> Text {
+  claim (result == no_rhythm) == (analysis.rhythm is none)
+
+  rhythm = analysis.rhythm else return no_rhythm
+  "Dropouts repeat every " + words.period(rhythm.beat.period)
+}
+
+// The evidence for the headline, or against a rhythm.
+pub fn evidence(analysis: Analysis) -> List<Text> {
+  (best, settings) = (analysis.best_score(), analysis.settings)
+  scored = "The best score, {score.text(best)},"
+  shuffled = "{settings.shuffles} shuffled records"
+  rhythm = analysis.rhythm else {
+    as_good = analysis.shuffle_scores.count(other => other >= best)
+    return ["{scored} was matched or beaten by {as_good} of {shuffled}."]
+  }
+
+  margin = words.period(rhythm.beat.window() / 2.0)
+  [
+    "{rhythm.hits} of {rhythm.chances} monitored repeats had a dropout within {margin}.",
+    "{scored} beats all {shuffled}, whose best is {score.text(analysis.score_to_beat())}.",
+  ]
+}
+
+// What was searched, and how.
+pub fn method(dropouts: [Time], monitoring: Monitoring, analysis: Analysis) -> List<Text> {
+  settings = analysis.settings
   counted = dropouts.size.with_noun("dropout", "dropouts")
+  bursts = analysis.bursts.with_noun("burst", "bursts")
   monitored = words.duration(monitoring.total)
   extent = words.duration(monitoring.extent().length())
-  var lines: List<Text> = ["{counted}, with {monitored} monitored out of {extent}."]
+  shortest = words.duration(settings.range.shortest)
+  longest = words.duration(settings.range.longest)
+  resolution = words.duration(settings.resolution, 1)
+  var lines: List<Text> = [
+    "{counted} in {bursts}, with {monitored} monitored out of {extent}.",
+    "Tried periods from {shortest} to {longest}, with times good to {resolution} and seed {settings.seed}.",
+  ]
+
   strays = dropouts.count(time => monitoring.reading_at(time) is none)
   if strays > 0 {
     lines.push("Not scored: {strays} outside the monitored spans.")
   }
 
   lines
+}
+
+pub fn text(dropouts: [Time], monitoring: Monitoring, analysis: Analysis) -> Text {
+  details = evidence(analysis) + method(dropouts, monitoring, analysis)
+  "{headline(analysis)}.\n{details.join("\n")}"
 }

@@ -21,6 +21,15 @@ expect duration(86_399_600) == "1d"
 expect duration(90_005_000) == "1d 1h 5s"
 expect duration(0) == "0s"
 
+// Writes a measured length, with fewer decimals the longer it is.
+pub fn period(ms: F64) -> Text {
+  whole = ms.round().to_int() else panic("a period is finite")
+  duration(whole, if whole < 60_000 { 10 } else if whole < 86_400_000 { 100 } else { 1000 })
+}
+
+expect period(1234.6) == "1.24s"
+expect period(599_987.0) == "10m"
+
 pub fn timestamp(at: Time) -> Text { "{time.Timestamp.of(Moment.from_ms(at))}" }
 
 expect timestamp(1_772_442_900_000) == "2026-03-02T09:15:00Z"

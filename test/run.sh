@@ -21,7 +21,7 @@ expect_text() {
 printf '100\n200\n' > dropouts
 printf '0,3600\n' > spans
 expect_exit 0 "$PROGRAM" dropouts spans
-expect_text err '2 dropouts, with 1h monitored'
+expect_text err '2 dropouts in 2 bursts, with 1h monitored'
 
 expect_exit 2 "$PROGRAM" missing spans
 expect_text err 'no such file or folder'
