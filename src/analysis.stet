@@ -66,7 +66,7 @@ pub fn analyze(dropouts: [Time], monitoring: Monitoring, settings: Settings) -> 
   // Each shuffle gets the same search, so it has as many chances to be lucky as the record had.
   var records = List<List<Time>>()
   for _ in 0..settings.shuffles {
-    records.push(shuffles.scatter(starts.size, monitoring, edit rng))
+    records.push(shuffles.scatter(starts.size, monitoring, settings.burst_gap(), edit rng))
   }
 
   shuffle_scores = search.best_scores(records)

@@ -32,7 +32,7 @@ test "a rhythm is announced with its evidence" with scenarios {
     expect run_command("timer spans {quick}").stderr == """
       Dropouts repeat every 6m 47s.
       18 of 18 monitored repeats had a dropout within 0.56s.
-      The best score, 92.40, beats all 19 shuffled records, whose best is 12.47.
+      The best score, 92.40, beats all 19 shuffled records, whose best is 11.80.
       18 dropouts in 18 bursts, with 2h monitored out of 3h.
       Tried periods from 5m to 1h 30m, with times good to 1s and seed 1.
 

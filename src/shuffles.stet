@@ -42,12 +42,17 @@ pub fn unround(
   moved.sorted()
 }
 
-// One shuffled record, in order. Every monitored moment is as likely as any other.
-pub fn scatter(count: Size, monitoring: Monitoring, edit rng: Rng) -> List<Time> {
+// One shuffled record, in order. Its times are spread at random over the monitored time, but stay
+// `gap` apart as the starts of bursts do. Otherwise a busy record would be unlike all its shuffles.
+pub fn scatter(count: Size, monitoring: Monitoring, gap: Int, edit rng: Rng) -> List<Time> {
   claim result.size == count
   claim every time in result { is_covered(monitoring.spans, time) }
 
+  room = monitoring.total - (count - 1) * gap
   var times = List<Time>()
-  for _ in 0..count { times.push(monitoring.time_at(rng.below(monitoring.total))) }
-  times.sorted()
+  for index, slack in List.filled_by(count, _ => rng.below(room)).sorted() {
+    times.push(monitoring.time_at(slack + index * gap))
+  }
+
+  times
 }
