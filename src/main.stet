@@ -3,6 +3,7 @@ import cli
 import io
 import system
 import ./analysis { Settings, ShuffleCount }
+import ./chart
 import ./folding { Range }
 import ./input
 import ./monitoring { Monitoring, Time }
@@ -17,6 +18,7 @@ type Resolution = Duration where 1ms <= it <= 24h, "has to be from 1ms to 24h"
 data Options {
   dropouts: cli.File,  // a time on each line, as 2026-03-02T09:15:00Z or Unix seconds
   spans: cli.File,  // when monitoring ran, with a start and an end on each line
+  out: cli.File?,  // where to save the SVG, in place of printing it
   shortest: Period?,  // the shortest period to try (default 10m, or less for a short record)
   longest: Period?,  // the longest period to try (default and at most half the record)
   resolution: Resolution?,  // the step that times are rounded to (detected up to 1m)
@@ -24,12 +26,20 @@ data Options {
   seed: Int = 1,  // chooses the shuffles
 }
 
-Options is cli.Cli { dropouts as "DROPOUTS", spans as "SPANS" }
+Options is cli.Cli {
+  dropouts as "DROPOUTS",
+  spans as "SPANS",
+  out as "-o --out FILE",
+  shortest as "--shortest TIME",
+  longest as "--longest TIME",
+  resolution as "--resolution TIME"
+}
 
 data Failure { exit_code: u8, message: Text }
 
 const bad_input: u8 = 1
 const cannot_start: u8 = 2
+const cannot_write: u8 = 3
 
 fn load<T: Owned>(path: Path, parse: fn(Str) -> T fails input.BadLine) -> T {
   text = io.read_text(path) catch e { fail Failure { exit_code: cannot_start, message: "{e}" } }
@@ -60,12 +70,32 @@ fn choose_settings(options: Options, dropouts: [Time], monitoring: Monitoring) -
   Settings { range, resolution, shuffles: options.shuffles, seed: options.seed }
 }
 
+fn check_not_input(out: Path, input_file: Path) {
+  is_input = io.is_same_file(out, input_file) catch e {
+    fail Failure { exit_code: cannot_start, message: "{e}" }
+  }
+
+  if is_input {
+    fail Failure { exit_code: cannot_start, message: "--out is an input" }
+  }
+}
+
 fn run(options: Options) {
+  if options.out is some(out) {
+    check_not_input(out.path(), options.dropouts.path())
+    check_not_input(out.path(), options.spans.path())
+  }
+
   dropouts = load(options.dropouts.path(), text => input.dropouts(text))
   spans = load(options.spans.path(), text => input.spans(text))
   monitoring = Monitoring.of(spans)
     else fail Failure { exit_code: bad_input, message: "there are no monitored spans" }
   found = analysis.analyze(dropouts, monitoring, choose_settings(options, dropouts, monitoring))
+  picture = chart.svg(dropouts, monitoring, found)
+  io.save_or_print(options.out?.path(), add => add(picture)) catch e {
+    fail Failure { exit_code: cannot_write, message: "{e}" }
+  }
+
   io.print_error(summary.text(dropouts, monitoring, found))
 }
 

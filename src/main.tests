@@ -1,5 +1,5 @@
 // These tests run the real main on a simulated machine.
-import server/scenarios { CommandResult, run_command }
+import server/scenarios { CommandResult, read_file, run_command }
 
 const timer: Text = List
   .filled_by(27, i => 60 + 407 * i)
@@ -51,6 +51,23 @@ test "a record with no rhythm is said to have none" with scenarios {
 
       """
     expect run_command("empty spans {quick}").stderr.starts_with("No rhythm found.")
+  })
+}
+
+test "the same seed gives the same chart, printed or saved" with scenarios {
+  with_tool(() => {
+    printed = run_command("timer spans {quick}").stdout
+    expect printed.starts_with("<svg") and printed.contains("Dropouts repeat every 6m 47s")
+    expect run_command("timer spans {quick} -o chart.svg").stdout == ""
+    expect read_file("chart.svg") == printed
+  })
+}
+
+test "a chart that can't be saved is an error, and never replaces an input" with scenarios {
+  with_tool(() => {
+    expect run_command("few spans {quick} -o nowhere/chart.svg").exit_code == 3
+    expect run_command("few spans -o ./few") == refusal(2, "--out is an input")
+    expect run_command("few spans -o spans") == refusal(2, "--out is an input")
   })
 }
 

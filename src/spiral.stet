@@ -1,0 +1,144 @@
+// Winds the timeline into a spiral, clockwise from the middle, with one turn for each period.
+import markup
+import math { tau }
+import ./beat { Beat }
+import ./drawing { Point, number }
+import ./monitoring { Monitoring, Span, Time }
+import ./words
+
+const center = Point { x: 470.0, y: 550.0 }
+const inner_radius = 78.0
+const outer_radius = 362.0
+
+// Turns that are closer than this are drawn touching, since a seam between them would only shimmer.
+const finest_pitch = 4.0
+
+// `start` is when monitoring began, and `shown` covers all that's drawn. The beat points straight
+// up.
+pub type Spiral { beat: Beat, start: Time, shown: Span }
+
+pub fn Spiral.new(beat: Beat, dropouts: [Time], monitoring: Monitoring) -> Spiral {
+  extent = monitoring.extent()
+  var shown = extent
+  for time in dropouts {
+    shown = Span { first: min(shown.first, time), last: max(shown.last, time) }
+  }
+
+  Spiral { beat, start: extent.first, shown }
+}
+
+fn Spiral.turns_at(self, time: Int) -> F64 { (F64(time - @start) - @beat.anchor) / @beat.period }
+
+// How far the spiral moves outward in one turn.
+fn Spiral.pitch(self) -> F64 {
+  (outer_radius - inner_radius) * @beat.period / F64(@shown.length())
+}
+
+fn Spiral.radius(self, turns: F64) -> F64 {
+  inner_radius + (turns - @turns_at(@shown.first)) * @pitch()
+}
+
+fn polar(turns: F64, radius: F64) -> Point {
+  angle = tau * (turns - turns.floor())
+  Point { x: center.x + radius * angle.sin(), y: center.y - radius * angle.cos() }
+}
+
+// A path along the spiral, `outward` of its middle, that begins with `command`.
+fn Spiral.edge(self, command: Str, from: F64, to: F64, outward: F64) -> Text {
+  arcs = ((to - from).abs() * 24.0).ceil().to_int_clamped(1)
+  sweep = Int(to > from)
+  var steps = "{command}{polar(from, @radius(from) + outward).pair()}"
+  for arc in 1..=arcs {
+    turns = from + (to - from) * F64(arc) / F64(arcs)
+    radius = @radius(turns) + outward
+    steps.add("A{number(radius)} {number(radius)} 0 0 {sweep} {polar(turns, radius).pair()}")
+  }
+
+  steps
+}
+
+// The outline of the band that a monitored span paints.
+fn Spiral.band(self, span: Span) -> Text {
+  (from, to) = (@turns_at(span.first), @turns_at(span.last + 1))
+  are_touching = @pitch() < finest_pitch
+  half = if are_touching { @pitch() / 2.0 } else { min(0.38 * @pitch(), 12.0) }
+  if are_touching and to - from > 1.0 {
+    // The turns merge into a ring, which only has the last one outside and the first one inside.
+    "{@edge("M", to - 1.0, to, half)}Z{@edge("M", from + 1.0, from, -half)}Z"
+  } else {
+    "{@edge("M", from, to, half)}{@edge("L", to, from, -half)}Z"
+  }
+}
+
+// In the order that they're painted, so that the repeats end up on top.
+pub table Kind | class: Str | meaning: Str {
+  other        | "other"    | "dropout"
+  stray        | "stray"    | "outside monitoring"
+  repeat       | "repeat"   | "on the beat"
+}
+
+data Mark { time: Time, kind: Kind }
+
+fn Spiral.kind_of(self, time: Time, monitoring: Monitoring, is_rhythm: Bool) -> Kind {
+  if monitoring.reading_at(time) is none { return :stray }
+  if is_rhythm and @beat.turn_at(time - @start) is not none { :repeat } else { :other }
+}
+
+fn Spiral.marks(self, dropouts: [Time], monitoring: Monitoring, is_rhythm: Bool) -> List<Mark> {
+  // Each dropout gets one mark, even if another has the same time, and there are no other marks.
+  claim every time: Time {
+    result.count(mark => mark.time == time) == dropouts.count(dropout => dropout == time)
+  }
+
+  // Only a rhythm has repeats to pick out.
+  claim is_rhythm or every mark in result { mark.kind != :repeat }
+
+  marks = dropouts.map(time => Mark { time, kind: @kind_of(time, monitoring, is_rhythm) })
+  marks.sorted_by(mark => Int(mark.kind))
+}
+
+// Ticks around the rim for the time since the top, and the length of a turn in the middle.
+fn Spiral.dial(self, is_rhythm: Bool) -> List<Html> {
+  rim = outer_radius + 16.0
+  var parts: List<Html> = [
+    drawing.label(Point { ..center, y: center.y - 8.0 }, "note middle", "one turn"),
+    drawing.label(
+      Point { ..center, y: center.y + 12.0 },
+      "turn middle",
+      words.period(@beat.period),
+    ),
+  ]
+
+  step =
+    drawing.round_lengths.first_where(length => F64(length) * 12.5 > @beat.period) else return parts
+  for index in 0..13 {
+    turns = F64(index * step) / @beat.period
+    if turns > 0.965 { break }
+    text = if index > 0 {
+      "+" + words.duration(index * step, 1)
+    } else if is_rhythm {
+      "due"
+    } else {
+      "0"
+    }
+
+    parts.push(drawing.line(polar(turns, rim), polar(turns, rim + 7.0), "axis"))
+
+    // A label is wider than it's tall, so it needs more room at the sides.
+    at = polar(turns, rim + 20.0 + 18.0 * (tau * turns).sin().abs())
+    parts.push(drawing.label(Point { ..at, y: at.y + 4.0 }, "note middle", text))
+  }
+
+  parts
+}
+
+pub fn Spiral.draw(self, dropouts: [Time], monitoring: Monitoring, is_rhythm: Bool) -> Html {
+  track = drawing.path("monitored", monitoring.spans.map(span => @band(span)).join("\n"))
+  size = (48.0 / F64(dropouts.size).sqrt()).clamp(1.1, 5.0)
+  dots = @marks(dropouts, monitoring, is_rhythm).map(mark => {
+    turns = @turns_at(mark.time)
+    drawing.dot(polar(turns, @radius(turns)), size, mark.kind.class, words.timestamp(mark.time))
+  })
+
+  "<g id='track'>{track}</g>\n<g id='dial'>{@dial(is_rhythm)}</g>\n<g id='dropouts'>{dots}</g>\n"
+}

@@ -1,0 +1,30 @@
+import ./samples { monitored }
+
+const hundred = Beat { anchor: 0.0, period: 100.0, columns: 10 }
+
+test "time runs clockwise from the top, and outward" {
+  spiral = Spiral.new(hundred, [], monitored([(0, 399)]))
+  places = [0, 25, 100, 350].map(time => {
+    polar(spiral.turns_at(time), spiral.radius(spiral.turns_at(time))).pair()
+  })
+
+  expect places == ["470 472", "565.75 550", "470 401", "470 876.5"]
+}
+
+test "repeats are picked out and painted last, but only for a rhythm" {
+  monitoring = monitored([(0, 399)])
+  dropouts: List<Time> = [102, 500, 150, 150]
+  spiral = Spiral.new(hundred, dropouts, monitoring)
+  expect spiral.marks(dropouts, monitoring, true).map(mark => "{mark.time} {mark.kind.name}")
+    == ["150 other", "150 other", "500 stray", "102 repeat"]
+  expect spiral.marks(dropouts, monitoring, false).count(mark => mark.kind == :other) == 3
+}
+
+test "each dropout has one dot, inside the rim" (dropouts: List<Time>) {
+  monitoring = monitored([(0, 150), (300, 399)])
+  spiral = Spiral.new(hundred, dropouts, monitoring)
+  expect spiral.draw(dropouts, monitoring, true).text().count("<circle") == dropouts.size
+  for time in dropouts {
+    expect inner_radius <= spiral.radius(spiral.turns_at(time)) <= outer_radius + 0.01
+  }
+}
