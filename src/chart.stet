@@ -4,7 +4,8 @@ import ./analysis { Analysis }
 import ./beat { Beat, fewest_columns }
 import ./drawing { Point }
 import ./monitoring { Monitoring, Time }
-import ./spiral { Spiral }
+import ./score_plot
+import ./spiral { Kind, Spiral }
 import ./summary
 
 const style: Html = embed "style.html"
@@ -23,9 +24,50 @@ fn paragraph(top: Point, class: Str, lines: [Text]) -> List<Html> {
   })
 }
 
+// Explains the band, and the kinds of dot that the spiral has.
+fn legend(analysis: Analysis, has_strays: Bool) -> List<Html> {
+  (x, y) = (980.0, 706.0)
+  heading = if analysis.rhythm is not none {
+    "The spiral is wound at the rhythm's period"
+  } else if analysis.best is not none {
+    "The spiral is wound at the best trial period, so any line-up may be luck"
+  } else {
+    "No trial period scored, so the spiral is wound at an arbitrary one"
+  }
+
+  var parts: List<Html> = [
+    drawing.label(Point { x, y }, "heading", heading),
+    drawing.label(
+      Point { x, y: y + 24.0 },
+      "note",
+      "Time runs clockwise, from the middle outward.",
+    ),
+    drawing.path("monitored", "M{x} {y + 42.0}h18v12h-18Z"),
+    drawing.label(
+      Point { x: x + 28.0, y: y + 53.0 },
+      "key",
+      "monitored, and blank where it wasn't",
+    ),
+  ]
+
+  var kinds: List<Kind> = [:other]
+  if analysis.rhythm is not none { kinds.push(:repeat) }
+  if has_strays { kinds.push(:stray) }
+  for index, kind in kinds {
+    row = y + 77.0 + 24.0 * F64(index)
+
+    // This isn't a <circle>, so that the file has exactly one of those for each dropout.
+    parts.push(drawing.path(kind.class, "M{x + 4.0} {row - 5.0}a5 5 0 0 0 10 0a5 5 0 0 0 -10 0Z"))
+    parts.push(drawing.label(Point { x: x + 28.0, y: row }, "key", kind.meaning))
+  }
+
+  parts
+}
+
 pub fn svg(dropouts: [Time], monitoring: Monitoring, analysis: Analysis) -> Text {
   headline = summary.headline(analysis)
   spiral = Spiral.new(winding(analysis), dropouts, monitoring)
+  has_strays = dropouts.any(time => monitoring.reading_at(time) is none)
   picture: Html = """
     <svg xmlns="http://www.w3.org/2000/svg" viewBox="0 0 1600 990" role="img">
     <title>{headline}</title>
@@ -33,7 +75,9 @@ pub fn svg(dropouts: [Time], monitoring: Monitoring, analysis: Analysis) -> Text
     {drawing.label(Point { x: 40.0, y: 56.0 }, "title", headline)}
     {paragraph(Point { x: 40.0, y: 86.0 }, "evidence", summary.evidence(analysis))}
     {spiral.draw(dropouts, monitoring, analysis.rhythm is not none)}
-    {paragraph(Point { x: 980.0, y: 910.0 }, "note", summary.method(dropouts, monitoring, analysis))}
+    {score_plot.draw(analysis)}
+    {legend(analysis, has_strays)}
+    {paragraph(Point { x: 980.0, y: 880.0 }, "note", summary.method(dropouts, monitoring, analysis))}
     </svg>
 
     """

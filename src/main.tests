@@ -33,6 +33,7 @@ test "a rhythm is announced with its evidence" with scenarios {
       Dropouts repeat every 6m 47s.
       18 of 18 monitored repeats had a dropout within 0.56s.
       The best score, 92.40, beats all 19 shuffled records, whose best is 11.80.
+      Monitoring began at 1970-01-01T00:00:00Z.
       18 dropouts in 18 bursts, with 2h monitored out of 3h.
       Tried periods from 5m to 1h 30m, with times good to 1s and seed 1.
 
@@ -45,6 +46,7 @@ test "a record with no rhythm is said to have none" with scenarios {
     expect run_command("few spans {quick}").stderr == """
       No rhythm found.
       The best score, 0.00, was matched or beaten by 19 of 19 shuffled records.
+      Monitoring began at 1970-01-01T00:00:00Z.
       3 dropouts in 2 bursts, with 2h monitored out of 3h.
       Tried periods from 5m to 1h 30m, with times good to 20s and seed 1.
       Not scored: 1 outside the monitored spans.

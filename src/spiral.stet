@@ -73,8 +73,8 @@ fn Spiral.band(self, span: Span) -> Text {
 // In the order that they're painted, so that the repeats end up on top.
 pub table Kind | class: Str | meaning: Str {
   other        | "other"    | "dropout"
-  stray        | "stray"    | "outside monitoring"
-  repeat       | "repeat"   | "on the beat"
+  stray        | "stray"    | "dropout outside the monitored spans"
+  repeat       | "repeat"   | "dropout on the beat"
 }
 
 data Mark { time: Time, kind: Kind }

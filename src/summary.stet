@@ -40,9 +40,11 @@ pub fn method(dropouts: [Time], monitoring: Monitoring, analysis: Analysis) -> L
   shortest = words.duration(settings.range.shortest)
   longest = words.duration(settings.range.longest)
   resolution = words.duration(settings.resolution, 1)
+  seed = "seed {settings.seed}"
   var lines: List<Text> = [
+    "Monitoring began at {words.timestamp(monitoring.extent().first)}.",
     "{counted} in {bursts}, with {monitored} monitored out of {extent}.",
-    "Tried periods from {shortest} to {longest}, with times good to {resolution} and seed {settings.seed}.",
+    "Tried periods from {shortest} to {longest}, with times good to {resolution} and {seed}.",
   ]
 
   strays = dropouts.count(time => monitoring.reading_at(time) is none)
