@@ -11,10 +11,11 @@ import ./spacing
 pub type ShuffleCount = Int where 19 <= it <= 100_000
 
 // Lengths of time are in milliseconds.
-pub data Settings { range: Range, resolution: Int, shuffles: ShuffleCount, seed: Int }
+pub data Settings { range: Range, burst: Int, resolution: Int, shuffles: ShuffleCount, seed: Int }
 
-// Dropouts that are closer than this count as one.
-pub fn Settings.burst_gap(self) -> Int { min(120_000, @range.shortest / 4) }
+// Dropouts that are closer than this count as one. It stays well below the periods that are tried,
+// or their repeats would merge too.
+pub fn Settings.burst_gap(self) -> Int { min(@burst, @range.shortest / 4) }
 
 // Monitoring had `chances` to see a repeat, and `hits` of those had a dropout.
 pub data Rhythm { beat: Beat, hits: Int, chances: Int }

@@ -1,7 +1,13 @@
 import ./samples { day, hour, minute, monitored, noise, nonstop, office_hours, second, timer }
 
 fn settings(shortest: Int, longest: Int, resolution: Int = 1) -> Settings {
-  Settings { range: Range { shortest, longest }, resolution, shuffles: 19, seed: 1 }
+  Settings {
+    range: Range { shortest, longest },
+    burst: 2 * minute,
+    resolution,
+    shuffles: 19,
+    seed: 1,
+  }
 }
 
 test "a timer is found among three times as many other dropouts" {

@@ -12,6 +12,7 @@ import ./summary
 import ./words
 
 type Period = Duration where it >= 1s, "has to be at least 1s"
+type Gap = Duration where it >= 0s, "can't be negative"
 type Resolution = Duration where 1ms <= it <= 24h, "has to be from 1ms to 24h"
 
 // Searches dropout times for a hidden repeat interval, and draws them on a spiral as SVG.
@@ -21,6 +22,7 @@ data Options {
   out: cli.File?,  // where to save the SVG, in place of printing it
   shortest: Period?,  // the shortest period to try (default 10m, or less for a short record)
   longest: Period?,  // the longest period to try (default and at most half the record)
+  burst: Gap = 2m,  // dropouts that are closer than this count as one
   resolution: Resolution?,  // the step that times are rounded to (detected up to 1m)
   shuffles: ShuffleCount = 99,  // how many shuffled records a rhythm has to beat
   seed: Int = 1,  // chooses the shuffles
@@ -32,6 +34,7 @@ Options is cli.Cli {
   out as "-o --out FILE",
   shortest as "--shortest TIME",
   longest as "--longest TIME",
+  burst as "--burst TIME",
   resolution as "--resolution TIME"
 }
 
@@ -55,8 +58,9 @@ fn choose_settings(options: Options, dropouts: [Time], monitoring: Monitoring) -
 
   // Three repeats take two periods.
   longest = min(options.longest.map(period => period.ms()) else length, length / 2)
-  usual = min(max(min(600_000, length / 100), 4 * resolution), longest)
-  shortest = options.shortest.map(period => period.ms()) else max(usual, 1000)
+  usual = min(600_000, min(length / 100, longest / 4))
+  fitting = min(max(usual, 4 * resolution), longest)
+  shortest = options.shortest.map(period => period.ms()) else max(fitting, 1000)
   if shortest > length / 2 {
     message = "the record is too short for three repeats {words.duration(shortest)} apart"
     fail Failure { exit_code: bad_input, message }
@@ -67,7 +71,13 @@ fn choose_settings(options: Options, dropouts: [Time], monitoring: Monitoring) -
   }
 
   range = Range { shortest, longest }
-  Settings { range, resolution, shuffles: options.shuffles, seed: options.seed }
+  Settings {
+    range,
+    burst: options.burst.ms(),
+    resolution,
+    shuffles: options.shuffles,
+    seed: options.seed,
+  }
 }
 
 fn check_not_input(out: Path, input_file: Path) {

@@ -15,6 +15,7 @@ fn with_tool(scene: fn()) {
       ("few", "100\n5000\n7300\n"),
       ("spans", "0,3600\n7200,10800\n"),
       ("empty", ""),
+      ("flap", "100\n110\n141\n"),
       ("timer", timer),
     ],
     scene,
@@ -70,6 +71,19 @@ test "a chart that can't be saved is an error, and never replaces an input" with
     expect run_command("few spans {quick} -o nowhere/chart.svg").exit_code == 3
     expect run_command("few spans -o ./few") == refusal(2, "--out is an input")
     expect run_command("few spans -o spans") == refusal(2, "--out is an input")
+  })
+}
+
+test "--burst says which dropouts count as one" with scenarios {
+  with_tool(() => {
+    expect run_command("flap spans {quick}").stderr.contains("3 dropouts in 1 burst,")
+    expect run_command("flap spans {quick} --burst 20s").stderr.contains("3 dropouts in 2 bursts,")
+  })
+}
+
+test "a low --longest lowers the default for --shortest" with scenarios {
+  with_tool(() => {
+    expect run_command("timer spans --longest 4m --shuffles 19").stderr.contains("from 1m to 4m,")
   })
 }
 
