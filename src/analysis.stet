@@ -38,6 +38,12 @@ pub fn Analysis.score_to_beat(self) -> Score {
   @shuffle_scores.max() else panic("there are shuffles")
 }
 
+// True if `analyze` would take more than about 20 seconds on four cores.
+pub fn is_slow(dropouts: [Time], monitoring: Monitoring, settings: Settings) -> Bool {
+  bursts = shuffles.burst_starts(dropouts, monitoring, settings.burst_gap()).size
+  Search { monitoring, range: settings.range }.work(bursts) * F64(settings.shuffles) > 5e10
+}
+
 // Gaps in the monitoring give a true period look-alikes, which a coarse fold can't tell from it. So
 // this many of the highest peaks are polished before one is chosen.
 const finalists = 24

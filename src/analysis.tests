@@ -26,6 +26,12 @@ test "the true spacing is found, whether it's inside the range, below it or abov
   expect (rhythm.beat.period - F64(period)).abs() < F64(2 * second)
 }
 
+test "a year at short periods is known to be slow" {
+  dropouts = noise(nonstop(365), 8000, 1)
+  expect is_slow(dropouts, nonstop(365), settings(10 * minute, day))
+  expect not is_slow(dropouts, nonstop(365), settings(6 * hour, day))
+}
+
 test "too few dropouts have no rhythm" {
   dropouts = timer(nonstop(1), 5 * hour).first_items(each(0..3))
   expect analyze(dropouts, nonstop(1), settings(4 * hour, 12 * hour)).rhythm is none

@@ -126,6 +126,11 @@ fn Search.grid_count(self) -> Int {
   max(cells_for_8, min(8 * cells_for_8, cheap_cells))
 }
 
+// Roughly how many steps it takes to fold one record over every trial period.
+pub fn Search.work(self, times: Size) -> F64 {
+  2.0 * F64(@grid_count()) * F64(times + 4 * most_columns)
+}
+
 // Visits both grids that have this many cells, with the column counts that put their periods in
 // the range. That's rounded outward, so that even the narrowest range has a trial.
 fn Search.each_grid(self, cells: Int, visit: fn(Grid, Exposure, [Int])) {

@@ -100,7 +100,12 @@ fn run(options: Options) {
   spans = load(options.spans.path(), text => input.spans(text))
   monitoring = Monitoring.of(spans)
     else fail Failure { exit_code: bad_input, message: "there are no monitored spans" }
-  found = analysis.analyze(dropouts, monitoring, choose_settings(options, dropouts, monitoring))
+  settings = choose_settings(options, dropouts, monitoring)
+  if analysis.is_slow(dropouts, monitoring, settings) {
+    io.print_error("spiral: this will take a while. Raise --shortest to speed it up.")
+  }
+
+  found = analysis.analyze(dropouts, monitoring, settings)
   picture = chart.svg(dropouts, monitoring, found)
   io.save_or_print(options.out?.path(), add => add(picture)) catch e {
     fail Failure { exit_code: cannot_write, message: "{e}" }

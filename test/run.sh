@@ -23,6 +23,16 @@ printf '0,3600\n' > spans
 expect_exit 0 "$PROGRAM" dropouts spans
 expect_text err '2 dropouts in 2 bursts, with 1h monitored'
 
+# A month at the default settings, with a timer that's outnumbered two to one.
+awk 'BEGIN {
+  for (t = 500; t < 2592000; t += 5832.5) printf "%d\n", t + rand() * 30
+  for (i = 0; i < 900; i++) printf "%d\n", rand() * 2592000
+}' > month
+echo 0,2592000 > month-spans
+expect_exit 0 "$PROGRAM" month month-spans -o month.svg
+expect_text err 'Dropouts repeat every 1h 37m 12.5s.'
+[ "$(grep -c '<circle' month.svg)" -eq "$(wc -l < month)" ]
+
 expect_exit 2 "$PROGRAM" missing spans
 expect_text err 'no such file or folder'
 
