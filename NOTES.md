@@ -6,6 +6,9 @@
 - **What does it take to beat the shuffles?** A higher score than every one of them. A tie loses.
 - **What about a dropout outside every monitored span?** The two files then disagree. It's drawn,
   since every event must be, but it isn't scored, and the summary counts it.
+- **What if two branches have the same timer?** Each draws its own line, the timer's period is
+  reported, and only the fuller line is picked out. But if they're about half a period apart, the
+  dropouts do come twice as often, and the half is reported.
 
 ## Rules that must always hold
 1. Every dropout appears exactly once on the spiral, at its own time.
@@ -14,3 +17,19 @@
 4. When a period and its multiples explain the same dropouts, I'm told the true spacing.
 5. My monitoring hours, a flapping link or rounded times don't pass for a rhythm.
 6. The same files and seed give the same chart.
+
+## Other rules
+- Times are kept to the millisecond. A span includes both of its ends.
+- A rhythm needs at least three repeats, so `--longest` is cut to half the record, and a record
+  that's too short for `--shortest` is refused.
+- The default `--shortest` falls to a hundredth of the record or a quarter of `--longest`, if that's
+  less than 10m. It rises to four times the resolution, as far as `--longest` allows, and to 1s.
+- The true spacing is reported even if it lies outside the periods that were tried.
+- Turns that were never monitored aren't supposed to have repeats. So a 12h timer that's only
+  watched by day is reported as 1d.
+- A burst is timed by its first dropout, and its gaps are measured in monitored time. `--burst` is
+  cut to a quarter of `--shortest`. Every dropout of a burst is still drawn.
+- Dropouts with the same time each get a dot, in the same place.
+- With no rhythm, the spiral is wound at the best trial period, and the legend says so.
+- Above about 70 turns, the turns are drawn touching, and a short gap is a hairline.
+- The chart never replaces one of the input files.
