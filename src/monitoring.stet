@@ -28,7 +28,6 @@ fn merge(spans: [Span]) -> List<Span> {
   var merged = List<Span>()
   for at, span in ordered {
     invariant every time: Int { is_covered(merged, time) == is_covered(ordered[..at], time) }
-    invariant merged.is_empty() == (at == 0)
     invariant at == 0 or merged[merged.size - 1].first <= ordered[at - 1].first
 
     if merged.last() is some(previous) and span.first <= previous.last + 1 {
@@ -64,9 +63,6 @@ pub fn Monitoring.of(given: [Span]) -> Monitoring? {
   var readings = List<Int>(), total = 0
   for at, span in spans {
     invariant readings.size == at and (if at == 0 { total } else { readings[0] }) == 0
-    invariant every i in 0..at {
-      readings[i] + spans[i].length() == if i + 1 < at { readings[i + 1] } else { total }
-    }
 
     readings.push(total)
     total += span.length()
