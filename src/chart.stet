@@ -68,6 +68,7 @@ pub fn svg(dropouts: [Time], monitoring: Monitoring, analysis: Analysis) -> Text
   headline = summary.headline(analysis)
   spiral = Spiral.new(winding(analysis), dropouts, monitoring)
   has_strays = dropouts.any(time => monitoring.reading_at(time) is none)
+  method = summary.method(dropouts, monitoring, analysis)
   picture: Html = """
     <svg xmlns="http://www.w3.org/2000/svg" viewBox="0 0 1600 990" role="img">
     <title>{headline}</title>
@@ -77,7 +78,7 @@ pub fn svg(dropouts: [Time], monitoring: Monitoring, analysis: Analysis) -> Text
     {spiral.draw(dropouts, monitoring, analysis.rhythm is not none)}
     {score_plot.draw(analysis)}
     {legend(analysis, has_strays)}
-    {paragraph(Point { x: 980.0, y: 880.0 }, "note", summary.method(dropouts, monitoring, analysis))}
+    {paragraph(Point { x: 980.0, y: 880.0 }, "note", method)}
     </svg>
 
     """

@@ -3,7 +3,6 @@
 // A *grid* cuts the record into a whole number of cells. Dealing those into 4, 8, 16, 32 or 64
 // columns tries five periods for the price of one pass. The next grid has one more cell, so no
 // rhythm drifts by more than half a cell from the nearest trial.
-import arrays
 import parallel
 import ./monitoring { Monitoring, Time }
 import ./score { Contrast, Score }
@@ -93,7 +92,9 @@ fn Grid.exposure(self, monitoring: Monitoring) -> Exposure {
   halve(edit cells, (a, b) => a + b)
   halve(edit shares, (a, b) => a + b)
   total = F64(monitoring.total) * @cells_per_ms
-  Exposure { cells, other_cells: arrays.map(shares, share => total - share) }
+  var other_cells = [total; 128]
+  for slot, share in shares { other_cells[slot] -= share }
+  Exposure { cells, other_cells }
 }
 
 // The best column of one fold and its score, if that's above `floor`.
