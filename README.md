@@ -40,8 +40,8 @@ fitted exactly, and compared with its multiples and fractions to find the true s
 
 With 99 shuffles, about one random record in 100 still passes by luck. That assumes that a burst is
 as likely at one monitored moment as at another. Where monitoring ran for just 2 minutes in every
-10, hours-long storms or spans rounded to the minute made it three to six times as many. In such a
-case, distrust a score that only just wins.
+10, hours-long storms or spans rounded to the minute let three to six times as many beat 19 shuffles
+as should. In such a case, distrust a score that only just wins.
 
 Only the strongest rhythm is reported, and it has to keep its phase, which a timer that restarts
 partway through the record doesn't.

@@ -1,4 +1,4 @@
-# Made up: a timer of 5h 17m 23s that sometimes does no harm, among random dropouts.
+# Made up: a timer of 5h 17m 23s, with 90s of jitter and some misses, among random dropouts.
 2026-03-02T01:03:30Z
 2026-03-02T06:22:48Z
 2026-03-02T09:17:14Z
