@@ -1,4 +1,7 @@
-import ./samples { day, hour, minute, monitored, noise, nonstop, office_hours, second, timer }
+import random
+import ./samples {
+  day, hour, minute, monitored, noise, nonstop, office_hours, polled, second, timer,
+}
 
 fn settings(shortest: Int, longest: Int, resolution: Int = 1) -> Settings {
   Settings {
@@ -24,6 +27,21 @@ test "the true spacing is found, whether it's inside the range, below it or abov
   dropouts = timer(monitoring, period, 20 * second) + noise(monitoring, 5, 1)
   rhythm = analyze(dropouts, monitoring, settings(3 * hour, 6 * hour)).rhythm else panic("missed")
   expect (rhythm.beat.period - F64(period)).abs() < F64(2 * second)
+}
+
+test "the true spacing is found from any multiple, however coarse the ticks, down to two" {
+  set_time_limit(120s)
+  tick = each(second, 20 * second, minute, 5 * minute, hour)
+  var rng = random.new(tick + each(0..12))
+  monitoring = monitored([(0, 1500 * tick)])
+
+  // Half of the timers take a whole number of ticks.
+  period = rng.between(2, 6) * tick + rng.below(2) * rng.below(tick)
+  dropouts = polled(timer(monitoring, period), tick)
+  tried = period * rng.between(2, 4)
+  chosen = Settings { ..settings(tried, tried, tick), burst: rng.below(period) }
+  rhythm = analyze(dropouts, monitoring, chosen).rhythm else panic("missed")
+  expect rhythm.beat.period.is_near(F64(period), 0.001 * F64(period))
 }
 
 test "a year at short periods is known to be slow" {

@@ -33,3 +33,10 @@ pub fn noise(monitoring: Monitoring, count: Size, seed: Int) -> List<Time> {
   var rng = random.new(seed)
   List.filled_by(count, _ => monitoring.time_at(rng.below(monitoring.total))).sorted()
 }
+
+// What a monitor logs if it checks every `tick`, and stamps the time up to `late` after that.
+pub fn polled(times: [Time], tick: Int, late: Int = 0) -> List<Time> {
+  var ticks = times.map(time => time.ceil_div(tick)).sorted(), rng = random.new(times.size)
+  ticks.dedup()
+  ticks.map(number => number * tick + rng.between(0, late))
+}
