@@ -14,8 +14,12 @@ pub type ShuffleCount = Int where 19 <= it <= 100_000
 pub data Settings { range: Range, burst: Int, resolution: Int, shuffles: ShuffleCount, seed: Int }
 
 // Dropouts that are closer than this count as one. It stays well below the periods that are tried,
-// or their repeats would merge too.
-pub fn Settings.burst_gap(self) -> Int { min(@burst, @range.shortest / 4) }
+// or their repeats would merge too. So would those of a timer that's a little longer than `burst`,
+// since they can be logged up to a tick closer than they were.
+pub fn Settings.burst_gap(self) -> Int {
+  in_ticks = if @burst < 2 * @resolution { @burst } else { @burst - @burst % @resolution }
+  min(in_ticks, @range.shortest / 4)
+}
 
 // Monitoring had `chances` to see a repeat, and `hits` of those had a dropout.
 pub data Rhythm { beat: Beat, hits: Int, chances: Int }
@@ -81,11 +85,11 @@ pub fn analyze(dropouts: [Time], monitoring: Monitoring, settings: Settings) -> 
   to_beat = shuffle_scores.max() else panic("there are shuffles")
   var rhythm: Rhythm? = none
   if best is some(peak) and peak.score > to_beat {
-    // Beats are compared on the unrounded times, where none can gain by the logger's ticks, and the
-    // winner is then fitted to the times as they were given.
-    record = Record { times, monitoring, resolution: max(settings.resolution, 1000) }
-    beat = spacing.true_spacing(record, best_beat(record, peaks, to_beat), settings.burst_gap())
-    rhythm = fit_rhythm(Record { ..record, times: starts }, beat)
+    // Peaks are compared on the unrounded times, where none can gain by the logger's ticks. But
+    // those would blur a spacing of a few ticks, so that's found from the times as they were given.
+    record = Record { times: starts, monitoring, resolution: max(settings.resolution, 1000) }
+    rough = best_beat(Record { ..record, times }, peaks, to_beat)
+    rhythm = fit_rhythm(record, spacing.true_spacing(record, rough, settings.burst_gap()))
   }
 
   Analysis { settings, bursts: starts.size, curve, best, shuffle_scores, rhythm }

@@ -3,7 +3,11 @@ import ./folding { Peak }
 import ./monitoring { Monitoring, Time }
 import ./score { Contrast, Score, min_repeats }
 
+// Unless a turn is too short to have this many ticks.
 pub const fewest_columns = 4
+
+// A fitted period may fall a hair short of the true one, by less than this many ticks.
+const fitting_error = 0.01
 
 // Repeats are due at `anchor + turn * period`, in milliseconds after monitoring began. Each has a
 // window around it, and `columns` such windows would fill a turn.
@@ -78,13 +82,19 @@ pub fn Record.tally(self, beat: Beat) -> Tally {
 
 pub fn Record.score(self, beat: Beat) -> Score { @tally(beat).contrast.score() }
 
+// The whole ticks in a period, which is the most columns that it can have.
+pub fn Record.ticks_in(self, period: F64) -> Int {
+  (period / F64(@resolution) + fitting_error).floor().to_int() else panic("a period is finite")
+}
+
 // The same beat, with the width of window that scores best.
 fn Record.tighten(self, beat: Beat) -> Beat {
-  var choices: List<Beat> = [Beat { ..beat, columns: fewest_columns }]
+  most = @ticks_in(beat.period)
+  var choices: List<Beat> = [Beat { ..beat, columns: most.clamp(2, fewest_columns) }]
   loop {
     columns = choices[choices.size - 1].columns
-    narrower = Beat { ..beat, columns: columns + columns / 4 }
-    if narrower.window() < F64(@resolution) { break }
+    narrower = Beat { ..beat, columns: columns + max(columns / 4, 1) }
+    if narrower.columns > most { break }
     choices.push(narrower)
   }
 
@@ -93,7 +103,7 @@ fn Record.tighten(self, beat: Beat) -> Beat {
 
 // A least-squares line through the time that's nearest each repeat. It looks beyond the window, or
 // a period that's a little off would never see the repeats that have drifted out.
-fn Record.refit(self, beat: Beat) -> Beat {
+pub fn Record.refit(self, beat: Beat) -> Beat {
   var errors = Map<Int, F64>()
   for time in @times {
     since = F64(@offset(time)) - beat.anchor

@@ -4,13 +4,17 @@ import ./beat { Beat, Record, fewest_columns }
 import ./score { Contrast, min_repeats }
 
 // The fraction of the period that scores best, which is the whole unless repeats also fall between
-// the beats. Periods below `shortest` aren't tried.
+// the beats. Periods below two ticks, or clearly below `shortest`, aren't tried.
 fn best_fraction(record: Record, beat: Beat, shortest: Int) -> Beat {
   var choices: List<Beat> = [beat]
-  for parts in 2..=beat.columns / fewest_columns {
+  for parts in 2..=beat.columns {
     period = beat.period / F64(parts)
-    if period < F64(shortest) { break }
-    choices.push(Beat { ..beat, period, columns: beat.columns / parts })
+    ticks = record.ticks_in(period)
+    if ticks < 2 or period < 0.99 * F64(shortest) { break }
+
+    // The beat's own repeats may all be logged early or late in their ticks, unlike the others.
+    columns = max(beat.columns / parts, min(ticks, fewest_columns))
+    choices.push(record.refit(Beat { ..beat, period, columns }))
   }
 
   choices.max_by(choice => record.score(choice)) else panic("there's a choice")
