@@ -84,3 +84,57 @@ test "records with no rhythm seldom pass for having one" {
 
   expect alarms <= 4
 }
+
+// Random dropouts, as a monitor that checks every `tick` would log them.
+fn polled_noise(
+  monitoring: Monitoring,
+  tick: Int,
+  late: Int,
+  percent: Int,
+  seed: Int,
+) -> List<Time> {
+  var rng = random.new(seed)
+  ticks = List<Time>.filled_by(monitoring.extent().last / tick + 1, number => number * tick)
+  polled(ticks.filter(_ => rng.below(100) < percent), tick, late)
+}
+
+// Only periods near `suspect` are tried, which is quick, and leaves a bias nowhere to hide. One
+// record in 20 should pass by luck, and more than 8 in 40 has a chance of 0.01%.
+fn expect_few_alarms(suspect: Int, monitoring: Monitoring, log: fn(Int) -> (List<Time>, Int)) {
+  var alarms = 0
+  for seed in 100..140 {
+    (dropouts, resolution) = log(seed)
+    chosen = Settings { ..settings(suspect, suspect + suspect / 500, resolution), seed: -seed }
+    if analyze(dropouts, monitoring, chosen).rhythm is not none { alarms += 1 }
+  }
+
+  expect alarms <= 8
+}
+
+test "polling passes for a rhythm no more often than luck allows, however late the stamps" {
+  set_time_limit(120s)
+  (tick, late) = (each(minute, 5 * minute), each(0, second, 5 * second))
+  monitoring = monitored([(0, 1000 * tick)])
+  expect_few_alarms(each(4, 10) * tick, monitoring, seed => {
+    dropouts = polled_noise(monitoring, tick, late, 18, seed)
+    (dropouts, shuffles.apparent_resolution(dropouts))
+  })
+}
+
+test "nor does it if the spans only have a few ticks each" {
+  set_time_limit(120s)
+  (tick, late) = (each(minute, 5 * minute), each(0, second))
+  half_ticks = each(3, 4, 5)
+  spans = List.filled_by(600, i => (10 * i * tick, 10 * i * tick + half_ticks * tick / 2))
+  expect_few_alarms(10 * tick, monitored(spans), seed => {
+    (polled_noise(monitored(spans), tick, late, 20, seed), tick)
+  })
+}
+
+test "nor does it if nearly every tick has a dropout, given the resolution" {
+  set_time_limit(120s)
+  monitoring = nonstop(5)
+  expect_few_alarms(each(25, 45) * minute, monitoring, seed => {
+    (polled_noise(monitoring, 5 * minute, 0, 90, seed), 5 * minute)
+  })
+}
