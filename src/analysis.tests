@@ -1,4 +1,5 @@
 import random
+import ./polling
 import ./samples {
   day, hour, minute, monitored, noise, nonstop, office_hours, polled, second, timer,
 }
@@ -76,7 +77,7 @@ test "records with no rhythm seldom pass for having one" {
   var alarms = 0
   for seed in 100..120 {
     dropouts = decoy(kind, monitoring, seed)
-    chosen = settings(shortest, 6 * shortest, shuffles.apparent_resolution(dropouts))
+    chosen = settings(shortest, 6 * shortest, polling.apparent_resolution(dropouts, monitoring))
     if analyze(dropouts, monitoring, Settings { ..chosen, seed: -seed }).rhythm is not none {
       alarms += 1
     }
@@ -117,7 +118,7 @@ test "polling passes for a rhythm no more often than luck allows, however late t
   monitoring = monitored([(0, 1000 * tick)])
   expect_few_alarms(each(4, 10) * tick, monitoring, seed => {
     dropouts = polled_noise(monitoring, tick, late, 18, seed)
-    (dropouts, shuffles.apparent_resolution(dropouts))
+    (dropouts, polling.apparent_resolution(dropouts, monitoring))
   })
 }
 

@@ -7,7 +7,7 @@ import ./chart
 import ./folding { Range }
 import ./input
 import ./monitoring { Monitoring, Time }
-import ./shuffles
+import ./polling
 import ./summary
 import ./words
 
@@ -23,7 +23,7 @@ data Options {
   shortest: Period?,  // the shortest period to try (default 10m, or less for a short record)
   longest: Period?,  // the longest period to try (default and at most half the record)
   burst: Gap = 2m,  // dropouts that are closer than this count as one
-  resolution: Resolution?,  // the step that times are rounded to (detected up to 1m)
+  resolution: Resolution?,  // the polling or rounding step (detected up to 1m, and at 5m)
   shuffles: ShuffleCount = 99,  // how many shuffled records a rhythm has to beat
   seed: Int = 1,  // chooses the shuffles
 }
@@ -54,7 +54,8 @@ fn load<T: Owned>(path: Path, parse: fn(Str) -> T fails input.BadLine) -> T {
 // Fills in the defaults, which depend on the record.
 fn choose_settings(options: Options, dropouts: [Time], monitoring: Monitoring) -> Settings {
   length = monitoring.extent().length()
-  resolution = options.resolution.map(step => step.ms()) else shuffles.apparent_resolution(dropouts)
+  resolution =
+    options.resolution.map(step => step.ms()) else polling.apparent_resolution(dropouts, monitoring)
 
   // Three repeats take two periods.
   longest = min(options.longest.map(period => period.ms()) else length, length / 2)

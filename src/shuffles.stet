@@ -16,14 +16,6 @@ pub fn burst_starts(dropouts: [Time], monitoring: Monitoring, gap: Int) -> List<
   starts
 }
 
-// The step that the times seem to be rounded to. It's at most a minute, since a longer common step
-// may well be the rhythm itself.
-pub fn apparent_resolution(dropouts: [Time]) -> Int {
-  var step = 60_000
-  for time in dropouts { step = step.gcd(time - dropouts[0]) }
-  step
-}
-
 // Moves each monitored time to a random moment that could have been rounded to it. Without this,
 // the ticks of the logger's clock would be a rhythm that no shuffle has.
 pub fn unround(

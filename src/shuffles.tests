@@ -6,10 +6,6 @@ test "a burst lasts until there's a gap of monitored quiet" {
   expect burst_starts([19, 1, 10, 10, 29, 98, 300, 502, 550], monitoring, 10) == [1, 29, 98, 550]
 }
 
-expect apparent_resolution([7000, 3_607_000]) == 60_000
-expect apparent_resolution([90_000, 0, 20_000]) == 10_000
-expect apparent_resolution([5, 6]) == 1
-
 test "unrounding fills the step around each time" {
   var rng = random.new(1)
   moved = unround(List<Time>.filled(200, 50), monitored([(0, 100)]), 4, edit rng)
