@@ -9,7 +9,7 @@ pub const fewest_columns = 4
 // A fitted period may fall a hair short of the true one, by less than this many ticks.
 const fitting_error = 0.01
 
-// Repeats are due at `anchor + turn * period`, in milliseconds after monitoring began. Each has a
+// Repeats are due at `anchor + turn * period`, in milliseconds since 1970. Each has a
 // window around it, and `columns` such windows would fill a turn.
 pub data Beat { anchor: F64, period: F64, columns: Int }
 
@@ -20,21 +20,21 @@ pub fn Beat.of(peak: Peak) -> Beat {
 pub fn Beat.window(self) -> F64 { @period / F64(@columns) }
 
 // Counts in windows from the start of turn 0's.
-fn Beat.position(self, offset: Int) -> F64 { (F64(offset) - @anchor) / @window() + 0.5 }
+fn Beat.position(self, time: Int) -> F64 { (F64(time) - @anchor) / @window() + 0.5 }
 
-fn Beat.cell(self, offset: Int) -> Int {
-  @position(offset).floor().to_int() else panic("a window isn't empty")
+fn Beat.cell(self, time: Int) -> Int {
+  @position(time).floor().to_int() else panic("a window isn't empty")
 }
 
-// The turn whose window holds this offset, if there is one.
-pub fn Beat.turn_at(self, offset: Int) -> Int? {
-  cell = @cell(offset)
+// The turn whose window holds this time, if there is one.
+pub fn Beat.turn_at(self, time: Int) -> Int? {
+  cell = @cell(time)
   if cell.floor_mod(@columns) == 0 { cell / @columns } else { none }
 }
 
-// How many windows' worth of time lies between turn 0's and this offset.
-fn Beat.windows_before(self, offset: Int) -> F64 {
-  turns = @position(offset) / F64(@columns)
+// How many windows' worth of time lies between turn 0's and this time.
+fn Beat.windows_before(self, time: Int) -> F64 {
+  turns = @position(time) / F64(@columns)
   turns.floor() + min((turns - turns.floor()) * F64(@columns), 1.0)
 }
 
@@ -44,15 +44,13 @@ pub data Tally { contrast: Contrast, hit_turns: List<Int> }
 // The times are sorted and monitored. No window is tightened below `resolution`.
 pub data Record { times: [Time], monitoring: read Monitoring, resolution: Int }
 
-fn Record.offset(self, time: Time) -> Int { time - @monitoring.extent().first }
-
 // The turns whose windows were monitored at all, as runs from a first turn to just past a last.
 pub fn Record.monitored_turns(self, beat: Beat) -> List<(Int, Int)> {
   var runs = List<(Int, Int)>()
   for span in @monitoring.spans {
-    var from = beat.cell(@offset(span.first)).ceil_div(beat.columns)
+    var from = beat.cell(span.first).ceil_div(beat.columns)
     if runs.last() is some((_, counted)) { from = max(from, counted) }
-    to = beat.cell(@offset(span.last)).floor_div(beat.columns) + 1
+    to = beat.cell(span.last).floor_div(beat.columns) + 1
     if from < to { runs.push((from, to)) }
   }
 
@@ -60,14 +58,14 @@ pub fn Record.monitored_turns(self, beat: Beat) -> List<(Int, Int)> {
 }
 
 pub fn Record.tally(self, beat: Beat) -> Tally {
-  var cells = @times.map(time => beat.cell(@offset(time)))
+  var cells = @times.map(time => beat.cell(time))
   cells.dedup()
   hit_turns = cells.filter(cell => cell % beat.columns == 0).map(cell => cell / beat.columns)
 
   var other_cells = F64(@monitoring.total) / beat.window()
   for span in @monitoring.spans {
-    other_cells -= beat.windows_before(@offset(span.last) + 1)
-    other_cells += beat.windows_before(@offset(span.first))
+    other_cells -= beat.windows_before(span.last + 1)
+    other_cells += beat.windows_before(span.first)
   }
 
   contrast = Contrast {
@@ -106,7 +104,7 @@ fn Record.tighten(self, beat: Beat) -> Beat {
 pub fn Record.refit(self, beat: Beat) -> Beat {
   var errors = Map<Int, F64>()
   for time in @times {
-    since = F64(@offset(time)) - beat.anchor
+    since = F64(time) - beat.anchor
     turn = (since / beat.period).round().to_int() else panic("a period isn't zero")
     error = since - F64(turn) * beat.period
     if error.abs() > beat.window() { continue }

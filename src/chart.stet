@@ -11,11 +11,15 @@ import ./summary
 const style: Html = embed "style.html"
 
 // With no rhythm, the spiral shows how little the best trial has to offer.
-fn winding(analysis: Analysis) -> Beat {
+fn winding(analysis: Analysis, start: Time) -> Beat {
   if analysis.rhythm is some(rhythm) { return rhythm.beat }
   if analysis.best is some(peak) { return Beat.of(peak) }
   range = analysis.settings.range
-  Beat { anchor: 0.0, period: F64(max(range.longest / 4, range.shortest)), columns: fewest_columns }
+  Beat {
+    anchor: F64(start),
+    period: F64(max(range.longest / 4, range.shortest)),
+    columns: fewest_columns,
+  }
 }
 
 fn paragraph(top: Point, class: Str, lines: [Text]) -> List<Html> {
@@ -66,7 +70,7 @@ fn legend(analysis: Analysis, has_strays: Bool) -> List<Html> {
 
 pub fn svg(dropouts: [Time], monitoring: Monitoring, analysis: Analysis) -> Text {
   headline = summary.headline(analysis)
-  spiral = Spiral.new(winding(analysis), dropouts, monitoring)
+  spiral = Spiral.new(winding(analysis, monitoring.extent().first), dropouts, monitoring)
   has_strays = dropouts.any(time => monitoring.reading_at(time) is none)
   method = summary.method(dropouts, monitoring, analysis)
   picture: Html = """

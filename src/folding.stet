@@ -26,8 +26,7 @@ pub fn Range.position(self, period: F64) -> F64 {
   (period / F64(@shortest)).ln() / (F64(@longest) / F64(@shortest)).ln()
 }
 
-// The best column of a fold. `center` is its middle in the first turn, in milliseconds after
-// monitoring began.
+// The best column of a fold. `center` is the time of its middle in the first turn.
 pub data Peak { score: Score, period: F64, columns: Int, center: F64 }
 
 // Has a value for each column of each fold. Those of the fold with n columns are at n..2n.
@@ -163,7 +162,7 @@ pub fn Search.curve(self, times: [Time]) -> List<Peak?> {
         period = F64(columns) / grid.cells_per_ms
         point = (@range.position(period) * F64(curve_points)).to_int_clamped(0, curve_points - 1)
         if exposure.best_column(hits, columns, score_of(curve[point])) is some((column, score)) {
-          center = (F64(column) + 0.5 - grid.shift) / grid.cells_per_ms
+          center = F64(grid.start) + (F64(column) + 0.5 - grid.shift) / grid.cells_per_ms
           curve[point] = Peak { score, period, columns, center }
         }
       }

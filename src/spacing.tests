@@ -7,7 +7,7 @@ const period = 97 * minute
 // Starts from a beat of `guess` ms that passes through the first of the expiries.
 fn spacing_from(guess: F64, expiries: [Time], others: [Time], monitoring: Monitoring) -> F64 {
   record = Record { times: (expiries + others).sorted(), monitoring, resolution: second }
-  anchor = F64(expiries[0] - monitoring.extent().first)
+  anchor = F64(expiries[0])
   columns = (guess / F64(minute)).to_int() else panic("the guess is finite")
   true_spacing(record, record.polish(Beat { anchor, period: guess, columns }), 2 * minute).period
 }

@@ -13,21 +13,19 @@ const outer_radius = 362.0
 // Turns that are closer than this are drawn touching, since a seam between them would only shimmer.
 const finest_pitch = 4.0
 
-// `start` is when monitoring began, and `shown` covers all that's drawn. The beat points straight
-// up.
-pub type Spiral { beat: Beat, start: Time, shown: Span }
+// `shown` covers all that's drawn. The beat points straight up.
+pub type Spiral { beat: Beat, shown: Span }
 
 pub fn Spiral.new(beat: Beat, dropouts: [Time], monitoring: Monitoring) -> Spiral {
-  extent = monitoring.extent()
-  var shown = extent
+  var shown = monitoring.extent()
   for time in dropouts {
     shown = Span { first: min(shown.first, time), last: max(shown.last, time) }
   }
 
-  Spiral { beat, start: extent.first, shown }
+  Spiral { beat, shown }
 }
 
-fn Spiral.turns_at(self, time: Int) -> F64 { (F64(time - @start) - @beat.anchor) / @beat.period }
+fn Spiral.turns_at(self, time: Int) -> F64 { (F64(time) - @beat.anchor) / @beat.period }
 
 // How far the spiral moves outward in one turn.
 fn Spiral.pitch(self) -> F64 {
@@ -81,7 +79,7 @@ data Mark { time: Time, kind: Kind }
 
 fn Spiral.kind_of(self, time: Time, monitoring: Monitoring, is_rhythm: Bool) -> Kind {
   if monitoring.reading_at(time) is none { return :stray }
-  if is_rhythm and @beat.turn_at(time - @start) is not none { :repeat } else { :other }
+  if is_rhythm and @beat.turn_at(time) is not none { :repeat } else { :other }
 }
 
 fn Spiral.marks(self, dropouts: [Time], monitoring: Monitoring, is_rhythm: Bool) -> List<Mark> {
