@@ -3,6 +3,7 @@ import random
 import ./beat { Beat, Record }
 import ./folding { Peak, Range, Search }
 import ./monitoring { Monitoring, Time }
+import ./polling { Log }
 import ./score { Score }
 import ./shuffles
 import ./spacing
@@ -65,9 +66,11 @@ fn fit_rhythm(record: Record, rough: Beat) -> Rhythm {
   Rhythm { beat, hits: contrast.hits, chances: contrast.cells }
 }
 
-pub fn analyze(dropouts: [Time], monitoring: Monitoring, settings: Settings) -> Analysis {
+pub fn analyze(dropouts: [Time], given: Monitoring, settings: Settings) -> Analysis {
   var rng = random.new(settings.seed)
-  starts = shuffles.burst_starts(dropouts, monitoring, settings.burst_gap())
+  log = Log(dropouts, given, settings.resolution)
+  (monitoring, gap) = (log.monitoring, log.burst_gap(settings.burst_gap()))
+  starts = shuffles.burst_starts(log.dropouts, monitoring, gap)
   search = Search { monitoring, range: settings.range }
   times = shuffles.unround(starts, monitoring, settings.resolution, edit rng)
   curve = search.curve(times)
@@ -77,7 +80,7 @@ pub fn analyze(dropouts: [Time], monitoring: Monitoring, settings: Settings) -> 
   // Each shuffle gets the same search, so it has as many chances to be lucky as the record had.
   var records = List<List<Time>>()
   for _ in 0..settings.shuffles {
-    records.push(shuffles.scatter(starts.size, monitoring, settings.burst_gap(), edit rng))
+    records.push(shuffles.scatter(starts.size, monitoring, gap, log.tick, edit rng))
   }
 
   shuffle_scores = search.best_scores(records)
@@ -86,9 +89,11 @@ pub fn analyze(dropouts: [Time], monitoring: Monitoring, settings: Settings) -> 
   var rhythm: Rhythm? = none
   if best is some(peak) and peak.score > to_beat {
     // Peaks are compared on the unrounded times, where none can gain by the logger's ticks. But
-    // those would blur a spacing of a few ticks, so that's found from the times as they were given.
-    record = Record { times: starts, monitoring, resolution: max(settings.resolution, 1000) }
-    rough = best_beat(Record { ..record, times }, peaks, to_beat)
+    // those would blur a spacing of a few ticks, so that's found from the times as they were
+    // logged.
+    unrounded = Record { times, monitoring, resolution: max(settings.resolution, 1000) }
+    rough = best_beat(unrounded, peaks, to_beat)
+    record = Record { ..unrounded, times: starts, tick: log.tick }
     rhythm = fit_rhythm(record, spacing.true_spacing(record, rough, settings.burst_gap()))
   }
 

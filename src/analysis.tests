@@ -45,6 +45,18 @@ test "the true spacing is found from any multiple, however coarse the ticks, dow
   expect rhythm.beat.period.is_near(F64(period), 0.001 * F64(period))
 }
 
+test "late stamps, misses and other dropouts don't bend a timer of whole ticks" {
+  set_time_limit(120s)
+  (tick, seed) = (5 * minute, each(0..10))
+  (period, monitoring) = (each(2, 3, 7) * tick, each(nonstop(3), office_hours(9)))
+  var rng = random.new(seed)
+  expiries = timer(monitoring, period).filter(_ => rng.below(10) < 7)
+  dropouts = polled(expiries + noise(monitoring, expiries.size / 3, seed), tick, 5 * second)
+  chosen = settings(2 * period, 2 * period, tick)
+  rhythm = analyze(dropouts, monitoring, chosen).rhythm else panic("missed")
+  expect rhythm.beat.period.is_near(F64(period), 1.0)
+}
+
 test "a year at short periods is known to be slow" {
   dropouts = noise(nonstop(365), 8000, 1)
   expect is_slow(dropouts, nonstop(365), settings(10 * minute, day))
@@ -129,6 +141,17 @@ test "nor does it if the spans only have a few ticks each" {
   spans = List.filled_by(600, i => (10 * i * tick, 10 * i * tick + half_ticks * tick / 2))
   expect_few_alarms(10 * tick, monitored(spans), seed => {
     (polled_noise(monitored(spans), tick, late, 20, seed), tick)
+  })
+}
+
+test "nor does it if the ticks on the edges of the spans often go unrecorded" {
+  set_time_limit(120s)
+  monitoring = monitored(List.filled_by(600, i => (10 * i * minute, (10 * i + 2) * minute)))
+  (edge, lost_tenths) = (each(0, 2 * minute), each(5, 10))
+  expect_few_alarms(10 * minute, monitoring, seed => {
+    var rng = random.new(seed * 7)
+    dropouts = polled_noise(monitoring, minute, 0, 20, seed)
+    (dropouts.filter(t => t % (10 * minute) != edge or rng.below(10) >= lost_tenths), minute)
   })
 }
 

@@ -41,16 +41,17 @@ fn Beat.windows_before(self, time: Int) -> F64 {
 // How a beat fares. `hit_turns` are those with a dropout in their window, in order.
 pub data Tally { contrast: Contrast, hit_turns: List<Int> }
 
-// The times are sorted and monitored. No window is tightened below `resolution`.
-pub data Record { times: [Time], monitoring: read Monitoring, resolution: Int }
+// The times are sorted and monitored. No window is tightened below `resolution`. If the times can
+// only fall on ticks, the spans reach half a `tick` beyond their first and last.
+pub data Record { times: [Time], monitoring: read Monitoring, resolution: Int, tick: Int = 1 }
 
 // The turns whose windows were monitored at all, as runs from a first turn to just past a last.
 pub fn Record.monitored_turns(self, beat: Beat) -> List<(Int, Int)> {
   var runs = List<(Int, Int)>()
   for span in @monitoring.spans {
-    var from = beat.cell(span.first).ceil_div(beat.columns)
+    var from = beat.cell(span.first + @tick / 2).ceil_div(beat.columns)
     if runs.last() is some((_, counted)) { from = max(from, counted) }
-    to = beat.cell(span.last).floor_div(beat.columns) + 1
+    to = beat.cell(span.last - (@tick - 1) / 2).floor_div(beat.columns) + 1
     if from < to { runs.push((from, to)) }
   }
 
@@ -100,14 +101,15 @@ fn Record.tighten(self, beat: Beat) -> Beat {
 }
 
 // A least-squares line through the time that's nearest each repeat. It looks beyond the window, or
-// a period that's a little off would never see the repeats that have drifted out.
+// a period that's a little off would never see the repeats that have drifted out. But it stops
+// short of the next tick, whose dropouts would pull at the line wherever a repeat is missing.
 pub fn Record.refit(self, beat: Beat) -> Beat {
   var errors = Map<Int, F64>()
   for time in @times {
     since = F64(time) - beat.anchor
     turn = (since / beat.period).round().to_int() else panic("a period isn't zero")
     error = since - F64(turn) * beat.period
-    if error.abs() > beat.window() { continue }
+    if error.abs() > beat.window() - F64(@tick / 3) { continue }
     edit nearest = errors.get_or_insert(turn, error)
     if error.abs() < nearest.abs() { nearest = error }
   }

@@ -1,5 +1,6 @@
 // A monitor that polls only sees a dropout at one of its *ticks*, and stamps it a little late.
 import ./monitoring { Monitoring, Span, Time }
+import ./score { Contrast }
 
 const minute = 60_000
 const five_minutes = 300_000
@@ -26,33 +27,93 @@ fn Ticks.of(dropouts: [Time], step: Int, limit: Int) -> Ticks? {
   Ticks { step, first: (origin + early).floor_mod(step), spread: late - early }
 }
 
-fn Ticks.number(self, time: Time) -> Int { (time - @first).floor_div(@step) }
+fn Ticks.number(self, time: Int) -> Int { (time - @first).floor_div(@step) }
 
-// The ticks that were monitored at all, with their numbers in place of times.
-fn Ticks.monitored(self, monitoring: Monitoring) -> Monitoring? {
+fn Ticks.middle(self, number: Int) -> Int { @first + number * @step + @spread / 2 }
+
+// The ticks that were monitored at all, with their numbers in place of times. The first `head` and
+// the last `tail` of each span don't count.
+fn Ticks.monitored(self, monitoring: Monitoring, head: Int = 0, tail: Int = 0) -> Monitoring? {
   Monitoring.of(monitoring.spans.filter_map(span => {
-    first = (span.first - @first - @spread).ceil_div(@step)
-    last = @number(span.last)
+    first = (span.first + head - @first - @spread).ceil_div(@step)
+    last = @number(span.last - tail)
     if first <= last { Span { first, last } } else { none }
   }))
 }
 
-// True if fewer than a quarter of the monitored ticks have a dropout.
-fn Ticks.are_seldom_hit(self, dropouts: [Time], monitoring: Monitoring) -> Bool {
-  monitored = @monitored(monitoring) else return false
-  hit = dropouts.map(time => @number(time)).filter(tick => monitored.reading_at(tick) is not none)
-  4 * Set.of(hit).size < monitored.total
+// How many of the numbered ticks have a dropout.
+fn Ticks.hits(self, dropouts: [Time], numbers: Monitoring) -> Int {
+  Set.of(dropouts.map(time => @number(time))).count(tick => numbers.reading_at(tick) is not none)
 }
 
 // The step that the times seem to be good to. A longer common step may well be the rhythm itself,
 // and so may five minutes, if many of those ticks have a dropout.
 pub fn apparent_resolution(dropouts: [Time], monitoring: Monitoring) -> Int {
   if Ticks.of(dropouts, five_minutes, usual_spread) is some(ticks) {
-    if ticks.are_seldom_hit(dropouts, monitoring) { return five_minutes }
+    if ticks.monitored(monitoring) is some(numbers) {
+      if 4 * ticks.hits(dropouts, numbers) < numbers.total { return five_minutes }
+    }
   }
 
   if Ticks.of(dropouts, minute, usual_spread) is not none { return minute }
   var step = minute
   for time in dropouts { step = step.gcd(time - dropouts[0]) }
   step
+}
+
+// Luck leaves a shortfall with a higher score than this about one time in 40.
+const clear_shortfall = 200
+
+// The monitored ticks that can be trusted. One on the very edge of a span may not have been
+// checked, or its stamp may fall outside, and that would show as a rhythm of the spans. So those at
+// the starts or at the ends are left out if they have clearly fewer dropouts than the rest.
+fn Ticks.checked(self, dropouts: [Time], monitoring: Monitoring) -> Monitoring? {
+  edge = @spread + @step / 10
+  var numbers = try @monitored(monitoring), head = 0
+  for is_start in [true, false] {
+    (from, to) = if is_start { (edge, 0) } else { (head, edge) }
+    inner = @monitored(monitoring, from, to) else continue
+    hits = @hits(dropouts, inner)
+    contrast = Contrast {
+      hits,
+      cells: inner.total,
+      other_hits: @hits(dropouts, numbers) - hits,
+      other_cells: F64(numbers.total - inner.total),
+    }
+
+    if contrast.score() > clear_shortfall { (numbers, head) = (inner, from) }
+  }
+
+  numbers
+}
+
+// A record as it's searched. If it was polled, each span covers whole ticks, with any dropout at
+// the middle of its own. If not, it's as it was given, and `tick` is 1.
+pub data Log { dropouts: List<Time>, monitoring: Monitoring, tick: Int }
+
+fn Log.polled(dropouts: [Time], monitoring: Monitoring, tick: Int) -> Log? {
+  // Whole seconds are too fine to matter.
+  if tick <= 1000 { return none }
+  seen = dropouts.filter(time => monitoring.reading_at(time) is not none)
+  ticks = try Ticks.of(seen, tick, tick / 2 - 1)
+  numbers = try ticks.checked(seen, monitoring)
+  var spans = List<Span>(), middles = List<Time>()
+  for run in numbers.spans {
+    first = try Time.of(ticks.middle(run.first) - tick / 2)
+    last = try Time.of(ticks.middle(run.last + 1) - tick / 2 - 1)
+    spans.push(Span { first, last })
+  }
+
+  for time in seen { middles.push(try Time.of(ticks.middle(ticks.number(time)))) }
+  Log { dropouts: middles, monitoring: try Monitoring.of(spans), tick }
+}
+
+pub fn Log.new(dropouts: [Time], monitoring: Monitoring, resolution: Int) -> Log {
+  Log.polled(dropouts, monitoring, resolution)
+    else Log { dropouts: copy dropouts, monitoring, tick: 1 }
+}
+
+// The least time between bursts that end after `gap` of quiet. A tick can only have one.
+pub fn Log.burst_gap(self, gap: Int) -> Int {
+  if @tick == 1 { gap } else { max(gap, 1).round_up(@tick) }
 }

@@ -65,3 +65,31 @@ test "the resolution follows the rule, whatever the stamps and the spans" (seed:
   times: List<Time> = dropouts.map(time => time * second)
   expect apparent_resolution(times, monitoring) == model(dropouts, spans) * second
 }
+
+test "a polled log is searched in whole ticks, without the dropouts that nobody monitored" {
+  monitoring = monitored([(50_000, 181_000), (250_000, 290_000), (360_000, 360_000)])
+  log = Log([58_000, 182_000, 122_000], monitoring, minute)
+  expect log.dropouts == [60_000, 120_000]
+  expect log.monitoring.spans
+    == [Span { first: 30_000, last: 209_999 }, Span { first: 330_000, last: 389_999 }]
+}
+
+test "times that keep to no ticks are searched as they were given" {
+  dropouts: List<Time> = [0, 20_000, 40_000]
+  log = Log(dropouts, nonstop(1), minute)
+  expect (log.dropouts, log.monitoring.spans, log.tick) == (dropouts, nonstop(1).spans, 1)
+}
+
+test "the ticks at the ends of the spans count only if they have their share of dropouts" {
+  monitoring = monitored(List.filled_by(20, i => (i * hour, i * hour + 2 * minute)))
+  (minutes, ticks) = each(([0, 1], 40), ([1, 2], 40), ([1, 1], 20), ([0, 2], 60), ([2, 2], 40))
+  dropouts = List<Time>.filled_by(40, i => i / 2 * hour + minutes[i % 2] * minute)
+  expect Log(dropouts, monitoring, minute).monitoring.total == ticks * minute
+}
+
+test "any record can be made into a log" (dropouts: List<Time>, start: Span, others: List<Span>) {
+  monitoring = Monitoring.of(others + [start]) else panic("there's a span")
+  tick = each(apparent_resolution(dropouts, monitoring), 1001, 24 * hour)
+  log = Log(dropouts, monitoring, tick)
+  expect log.monitoring.total % log.tick == 0
+}

@@ -36,14 +36,22 @@ pub fn unround(
 
 // One shuffled record, in order. Its times are spread at random over the monitored time, but stay
 // `gap` apart as the starts of bursts do. Otherwise a busy record would be unlike all its shuffles.
-pub fn scatter(count: Size, monitoring: Monitoring, gap: Int, edit rng: Rng) -> List<Time> {
+// For the same reason, they fall on ticks if the record's do, and are unrounded as those are.
+pub fn scatter(
+  count: Size,
+  monitoring: Monitoring,
+  gap: Int,
+  tick: Int,
+  edit rng: Rng,
+) -> List<Time> {
   claim result.size == count
   claim every time in result { is_covered(monitoring.spans, time) }
 
-  room = monitoring.total - (count - 1) * gap
+  room = (monitoring.total - (count - 1) * gap) / tick
   var times = List<Time>()
   for index, slack in List.filled_by(count, _ => rng.below(room)).sorted() {
-    times.push(monitoring.time_at(slack + index * gap))
+    within_tick = if tick > 1 { rng.below(tick) } else { 0 }
+    times.push(monitoring.time_at(slack * tick + index * gap + within_tick))
   }
 
   times
