@@ -14,7 +14,8 @@
 1. Every dropout appears exactly once on the spiral, at its own time.
 2. Time that nobody monitored is blank, and time that somebody monitored isn't.
 3. No rhythm is announced unless it beats every shuffled record.
-4. When a period and its multiples explain the same dropouts, I'm told the true spacing.
+4. When a period and its multiples explain the same dropouts, I'm told the true spacing, however
+   coarsely the times were logged, down to two ticks.
 5. My monitoring hours, a flapping link or rounded times don't pass for a rhythm.
 6. The same files and seed give the same chart.
 
@@ -23,12 +24,13 @@
 - A rhythm needs at least three repeats, so `--longest` is cut to half the record, and a record
   that's too short for `--shortest` is refused.
 - The default `--shortest` falls to a hundredth of the record or a quarter of `--longest`, if that's
-  less than 10m. It rises to four times the resolution, as far as `--longest` allows, and to 1s.
+  less than 10m. It rises to twice the resolution, as far as `--longest` allows, and to 1s.
 - The true spacing is reported even if it lies outside the periods that were tried.
 - Turns that were never monitored aren't supposed to have repeats. So a 12h timer that's only
   watched by day is reported as 1d.
-- A burst is timed by its first dropout, and its gaps are measured in monitored time. `--burst` is
-  cut to a quarter of `--shortest`. Every dropout of a burst is still drawn.
+- A burst is timed by its first dropout, and its gaps are measured in monitored time. A `--burst` of
+  two ticks or more is rounded down to whole ticks, and any is cut to a quarter of `--shortest`.
+  Every dropout of a burst is still drawn.
 - Dropouts with the same time each get a dot, in the same place.
 - With no rhythm, the spiral is wound at the best trial period, and the legend says so.
 - Above about 70 turns, the turns are drawn touching, and a short gap is a hairline.

@@ -71,7 +71,7 @@ pub fn analyze(dropouts: [Time], given: Monitoring, settings: Settings) -> Analy
   log = Log(dropouts, given, settings.resolution)
   (monitoring, gap) = (log.monitoring, log.burst_gap(settings.burst_gap()))
   starts = shuffles.burst_starts(log.dropouts, monitoring, gap)
-  search = Search { monitoring, range: settings.range }
+  search = Search { monitoring, range: settings.range, resolution: settings.resolution }
   times = shuffles.unround(starts, monitoring, settings.resolution, edit rng)
   curve = search.curve(times)
   peaks = curve.filter_map(peak => peak)

@@ -2,12 +2,13 @@
 //
 // A *grid* cuts the record into a whole number of cells. Dealing those into 4, 8, 16, 32 or 64
 // columns tries five periods for the price of one pass. The next grid has one more cell, so no
-// rhythm drifts by more than half a cell from the nearest trial.
+// rhythm drifts by more than half a cell from the nearest trial. A period of under four ticks is
+// also tried with 2 columns, since its repeats are spread over more than a quarter of a turn.
 import parallel
 import ./monitoring { Monitoring, Time }
 import ./score { Contrast, Score }
 
-const column_counts: [Int; 5] = [4, 8, 16, 32, 64]
+const column_counts: [Int; 6] = [2, 4, 8, 16, 32, 64]
 const most_columns = 64
 
 // The work grows with the square of the number of columns. So once grids have this many cells, they
@@ -38,6 +39,7 @@ inline fn halve<T: Copy + Owned>(edit values: Columns<T>, add: fn(T, T) -> T) {
   for c in 0..16 { values[16 + c] = add(values[32 + c], values[48 + c]) }
   for c in 0..8 { values[8 + c] = add(values[16 + c], values[24 + c]) }
   for c in 0..4 { values[4 + c] = add(values[8 + c], values[12 + c]) }
+  for c in 0..2 { values[2 + c] = add(values[4 + c], values[6 + c]) }
 }
 
 fn slot_of(cell: Int) -> Int { most_columns + (cell & (most_columns - 1)) }
@@ -117,7 +119,8 @@ fn Exposure.best_column(self, hits: Columns<Int>, columns: Int, floor: Score) ->
   best
 }
 
-pub data Search { monitoring: read Monitoring, range: Range }
+// `resolution` is the length of a tick.
+pub data Search { monitoring: read Monitoring, range: Range, resolution: Int = 1 }
 
 fn Search.length(self) -> Int { @monitoring.extent().length() }
 
@@ -136,6 +139,7 @@ pub fn Search.work(self, times: Size) -> F64 {
 fn Search.each_grid(self, cells: Int, visit: fn(Grid, Exposure, [Int])) {
   length = @length()
   in_range = column_counts.filter(columns => {
+    if columns == 2 and length >= 2 * @resolution * cells { return false }
     columns * length / @range.longest <= cells <= (columns * length).ceil_div(@range.shortest)
   })
 

@@ -18,6 +18,15 @@ test "a record scores the same as a shuffle with the same times" (seed: u8, coun
   expect search.best_scores([times, []]) == [score_of(top(search.curve(times))), 0]
 }
 
+test "only a period of under four ticks is folded into two columns" {
+  (ticks, columns) = each((2, 2), (5, 4))
+  period = ticks * hour
+  range = Range { shortest: period, longest: period }
+  search = Search { monitoring: nonstop(10), range, resolution: hour }
+  first_halves = noise(nonstop(10), 100, 1).filter(time => time % period < period / 2)
+  expect top(search.curve(first_halves))?.columns == columns
+}
+
 test "a range of one period has a trial" {
   monitoring = nonstop(2)
   search = Search { monitoring, range: Range { shortest: 197 * minute, longest: 197 * minute } }

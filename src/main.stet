@@ -60,7 +60,7 @@ fn choose_settings(options: Options, dropouts: [Time], monitoring: Monitoring) -
   // Three repeats take two periods.
   longest = min(options.longest.map(period => period.ms()) else length, length / 2)
   usual = min(600_000, min(length / 100, longest / 4))
-  fitting = min(max(usual, 4 * resolution), longest)
+  fitting = min(max(usual, 2 * resolution), longest)
   shortest = options.shortest.map(period => period.ms()) else max(fitting, 1000)
   if shortest > length / 2 {
     message = "the record is too short for three repeats {words.duration(shortest)} apart"

@@ -120,5 +120,6 @@ turns = [
 dropouts = [120 + 600 * turn for turn in turns]
 for options in ["--shuffles 19", "--shuffles 19 --resolution 5m"]:
     check("a 10m timer that often misses", dropouts, 7, ["repeat every 10m."], options)
+check("a day of it", dropouts[:50], 1, ["repeat every 10m."], "--resolution 5m")
 
 sys.exit("\n".join(failures) or 0)
