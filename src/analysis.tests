@@ -57,6 +57,29 @@ test "late stamps, misses and other dropouts don't bend a timer of whole ticks" 
   expect rhythm.beat.period.is_near(F64(period), 1.0)
 }
 
+// Logs a timer by checks every five minutes, and searches at the resolution that's detected.
+fn rhythm_of_busy(expiries: [Time], monitoring: Monitoring) -> Rhythm {
+  dropouts = polled(expiries, 5 * minute, 2 * second)
+  resolution = polling.apparent_resolution(dropouts, monitoring)
+  expect resolution == minute
+  analyze(dropouts, monitoring, settings(10 * minute, 30 * minute, resolution)).rhythm
+    else panic("missed")
+}
+
+test "a timer keeps its spacing, even if it fills too many ticks for polling to be detected" {
+  set_time_limit(120s)
+  period = 10 * minute + each(0..10) * 57 * second
+  rhythm = rhythm_of_busy(timer(nonstop(1), period), nonstop(1))
+  expect rhythm.beat.period.is_near(F64(period), 0.001 * F64(period))
+}
+
+test "a 5m timer that drops the link at half of its ticks isn't given a longer period" {
+  set_time_limit(120s)
+  var rng = random.new(each(0..6))
+  rhythm = rhythm_of_busy(timer(nonstop(1), 5 * minute).filter(_ => rng.below(2) == 0), nonstop(1))
+  expect rhythm.beat.period.is_near(F64(5 * minute), 1.0)
+}
+
 test "a year at short periods is known to be slow" {
   dropouts = noise(nonstop(365), 8000, 1)
   expect is_slow(dropouts, nonstop(365), settings(10 * minute, day))
