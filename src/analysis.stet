@@ -66,7 +66,7 @@ fn fit_rhythm(record: Record, rough: Beat) -> Rhythm {
   Rhythm { beat, hits: contrast.hits, chances: contrast.cells }
 }
 
-pub fn analyze(dropouts: [Time], given: Monitoring, settings: Settings) -> Analysis {
+fn analyze_at_resolution(dropouts: [Time], given: Monitoring, settings: Settings) -> Analysis {
   var rng = random.new(settings.seed)
   log = Log(dropouts, given, settings.resolution)
   (monitoring, gap) = (log.monitoring, log.burst_gap(settings.burst_gap()))
@@ -98,4 +98,24 @@ pub fn analyze(dropouts: [Time], given: Monitoring, settings: Settings) -> Analy
   }
 
   Analysis { settings, bursts: starts.size, curve, best, shuffle_scores, rhythm }
+}
+
+// A timer that fills many five-minute ticks is seen up to five minutes late, so at a resolution of
+// a minute, only the ticks or a multiple line up. This looks for it among those ticks. It has to
+// be tight and win by far, or luck or a busy hour could displace a true 5m rhythm.
+fn timer_behind_polls(dropouts: [Time], monitoring: Monitoring, settings: Settings) -> Rhythm? {
+  if not polling.may_be_busy_polls(dropouts, settings.resolution) { return none }
+  coarse = Settings { ..settings, resolution: polling.five_minutes, shuffles: 19 }
+  found = analyze_at_resolution(dropouts, monitoring, coarse)
+  rhythm = try found.rhythm
+  is_tight = rhythm.beat.window() < F64(2 * coarse.resolution)
+  if is_tight and 2 * found.best_score() > 3 * found.score_to_beat() { rhythm } else { none }
+}
+
+pub fn analyze(dropouts: [Time], monitoring: Monitoring, settings: Settings) -> Analysis {
+  found = analyze_at_resolution(dropouts, monitoring, settings)
+  rhythm = found.rhythm else return found
+  timer = timer_behind_polls(dropouts, monitoring, settings) else return found
+  is_same = (timer.beat.period - rhythm.beat.period).abs() < 1.0
+  if is_same { found } else { Analysis { ..found, rhythm: timer } }
 }

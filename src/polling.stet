@@ -3,7 +3,7 @@ import ./monitoring { Monitoring, Span, Time }
 import ./score { Contrast }
 
 const minute = 60_000
-const five_minutes = 300_000
+pub const five_minutes = 300_000
 
 // How far the stamps may stray from one another, and still be taken for polling.
 const usual_spread = 5000
@@ -59,6 +59,11 @@ pub fn apparent_resolution(dropouts: [Time], monitoring: Monitoring) -> Int {
   var step = minute
   for time in dropouts { step = step.gcd(time - dropouts[0]) }
   step
+}
+
+// True if the times may be five-minute polls after all, though too many for `apparent_resolution`.
+pub fn may_be_busy_polls(dropouts: [Time], resolution: Int) -> Bool {
+  resolution == minute and Ticks.of(dropouts, five_minutes, usual_spread) is not none
 }
 
 // Luck leaves a shortfall with a higher score than this about one time in 40.

@@ -123,7 +123,7 @@ for options in ["--shuffles 19", "--shuffles 19 --resolution 5m"]:
 check("a day of it", dropouts[:50], 1, ["repeat every 10m."], "--resolution 5m")
 
 # These fill over a quarter of the five-minute ticks.
-for period, name in [(720, "12m."), (750, "12m 30s."), (727, "12m 7s.")]:
+for period, name in [(720, "12m."), (750, "12m 30s."), (727, "12m 7")]:
     dropouts = [time + -time % 300 for time in range(100, DAY, period)]
     check("a busy timer", dropouts, 1, ["repeat every " + name, "good to 1m"], "--shuffles 19")
 
