@@ -17,12 +17,9 @@ fn Ticks.of(dropouts: [Time], step: Int, limit: Int) -> Ticks? {
   require 0 <= 2 * limit < step
 
   origin = try dropouts.first()
-  var early = 0, late = 0
-  for time in dropouts {
-    offset = (time - origin + step / 2).floor_mod(step) - step / 2
-    (early, late) = (min(early, offset), max(late, offset))
-  }
-
+  offsets = dropouts.map(time => (time - origin + step / 2).floor_mod(step) - step / 2)
+  early = offsets.min() else panic("there's a dropout")
+  late = offsets.max() else panic("there's a dropout")
   if late - early > limit { return none }
   Ticks { step, first: (origin + early).floor_mod(step), spread: late - early }
 }
@@ -46,9 +43,26 @@ fn Ticks.hits(self, dropouts: [Time], numbers: Monitoring) -> Int {
   Set.of(dropouts.map(time => @number(time))).count(tick => numbers.reading_at(tick) is not none)
 }
 
+spec fn are_in_five_seconds(dropouts: [Time], step: Int, start: Int) -> Bool {
+  every time in dropouts { (time - start).floor_mod(step) <= 5000 }
+}
+
+spec fn are_close(dropouts: [Time], step: Int) -> Bool {
+  every a in dropouts, b in dropouts { (a - b + 5000).floor_mod(step) <= 10_000 }
+}
+
 // The step that the times seem to be good to. A longer common step may well be the rhythm itself,
 // and so may five minutes, if many of those ticks have a dropout.
 pub fn apparent_resolution(dropouts: [Time], monitoring: Monitoring) -> Int {
+  // Polling on the minute is never taken for exact times, wherever in the minute it falls.
+  claim every start: Int {
+    if are_in_five_seconds(dropouts, 60_000, start) { result == 60_000 or result == 300_000 }
+  }
+
+  // Dropouts are only blurred by a minute, or by five, if they all keep to such ticks.
+  claim if result == 60_000 { are_close(dropouts, 60_000) }
+  claim if result > 60_000 { are_close(dropouts, 300_000) }
+
   if Ticks.of(dropouts, five_minutes, usual_spread) is some(ticks) {
     if ticks.monitored(monitoring) is some(numbers) {
       if 4 * ticks.hits(dropouts, numbers) < numbers.total { return five_minutes }
@@ -57,7 +71,13 @@ pub fn apparent_resolution(dropouts: [Time], monitoring: Monitoring) -> Int {
 
   if Ticks.of(dropouts, minute, usual_spread) is not none { return minute }
   var step = minute
-  for time in dropouts { step = step.gcd(time - dropouts[0]) }
+  for at, time in dropouts {
+    invariant 0 < step <= minute
+    invariant step < minute or dropouts[..at].all(earlier => (earlier - dropouts[0]) % minute == 0)
+
+    step = step.gcd(time - dropouts[0])
+  }
+
   step
 }
 

@@ -46,12 +46,17 @@ def is_painted(point, edges):
     return winding != 0
 
 
-def check(period):
+# With `late`, it's a log of checks every five minutes, stamped that much early or late.
+def check(period, late=0):
     end = 6 * DAY
     spans = [(3 * DAY, end), (0, DAY), (DAY // 2, 2 * DAY), (2 * DAY + 900, 2 * DAY + 1800)]
     is_monitored = lambda time: any(first <= time <= last for first, last in spans)
     repeats = [time for time in range(700, end, period) if is_monitored(time)]
-    dropouts = repeats + [5000, 5000, 2 * DAY + 40_000, 4 * DAY + 77]
+    others = [5000, 5000, 2 * DAY + 40_000, 4 * DAY + 77]
+    if late:
+        repeats = [time + late * (-1) ** turn for turn, time in enumerate(repeats)]
+        others = [time + (700 - time) % 300 for time in others]
+    dropouts = repeats + others
     picture = draw(dropouts, spans)
 
     def place(time):
@@ -77,3 +82,4 @@ def check(period):
 
 check(19_043)  # The turns are drawn apart.
 check(2_231)  # They're drawn touching.
+check(3_900, late=2)  # The dots aren't moved to the ticks.
