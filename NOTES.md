@@ -1,25 +1,37 @@
 # Notes
 
 ## Open questions
-- **What is a shuffle?** Reordering the gaps between dropouts would leave a perfect rhythm as it
-  was, so a shuffle here scatters the bursts of dropouts at random over the monitored time.
-- **What does it take to beat the shuffles?** A higher score than every one of them. A tie loses.
-- **What about a dropout outside every monitored span?** The two files then disagree. It's drawn,
-  since every event must be, but it isn't scored, and the summary counts it.
-- **What if two branches have the same timer?** Each draws its own line, the timer's period is
-  reported, and only the fuller line is picked out. But if they're about half a period apart, the
-  dropouts do come twice as often, and the half is reported.
+- **Should a busy five-minute log pass for a 5m rhythm?** If random dropouts fill a quarter of its
+  ticks or more, the rule for polling makes that a 5m timer, against rule 6. The times can't tell
+  the two apart, so the rule for polling stands, and `--resolution 5m` gives the other answer.
+- **What if a timer is barely longer than `--burst`?** The shuffles keep their bursts that far apart
+  too, so they may be as regular as the timer. Rule 3 stands, and a 2m 1s timer that's checked every
+  minute and never misses may need a lower `--burst` to be found.
 
 ## Rules that must always hold
 1. Every dropout appears exactly once on the spiral, at its own time.
 2. Time that nobody monitored is blank, and time that somebody monitored isn't.
-3. No rhythm is announced unless it beats every shuffled record.
+3. No rhythm is announced unless it beats every shuffled record. A tie loses.
 4. When a period and its multiples explain the same dropouts, I'm told the true spacing, however
    coarsely the times were logged, down to two ticks.
 5. My monitoring hours, a flapping link or rounded times don't pass for a rhythm.
-6. The same files and seed give the same chart.
+6. My monitor's polling, every minute or every five, passes for a rhythm no more often than a random
+   record does.
+7. The same files and seed give the same chart.
 
 ## Other rules
+- A shuffle scatters the bursts of dropouts at random over the monitored time.
+- A dropout outside every monitored span is drawn, but it isn't scored, and the summary counts it.
+- Two branches with the same timer each draw a line. The timer's period is reported, and only the
+  fuller line is picked out. If they're about half a period apart, the half is reported.
+- Every dropout counts when polling is detected, even one outside the spans. A five-minute tick is
+  monitored if any moment from the earliest stamp to the latest is.
+- If the resolution is over 1s and the stamps keep within half a tick of one another, each dropout
+  is scored at its tick, a tick has at most one burst, and the shuffles fall on the ticks too.
+- The ticks at the very starts of the spans, or at their ends, aren't scored if they have clearly
+  fewer dropouts than the others, since they may not have been checked.
+- A timer of 10m or more that's checked every five minutes gets its true spacing even if it fills a
+  quarter of the ticks. The summary and the plot still go by times that are good to 1m.
 - Times are kept to the millisecond. A span includes both of its ends.
 - A rhythm needs at least three repeats, so `--longest` is cut to half the record, and a record
   that's too short for `--shortest` is refused.

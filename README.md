@@ -25,18 +25,42 @@ Lines may be in any order, spans may overlap, and `#` starts a comment.
 | `-o FILE` | Where to save the SVG | It's printed |
 | `--shortest`, `--longest` | The periods to try, as in `90s` or `2d` | 10m, to half the record |
 | `--burst` | Dropouts that are closer than this count as one | 2m |
-| `--resolution` | What the times are rounded to. Give it if that's over a minute | Detected |
+| `--resolution` | How often the monitor checks, or what the times are rounded to | Detected, as below |
 | `--shuffles`, `--seed` | The shuffled records that a rhythm has to beat | 99, 1 |
 
 It exits with 0 whether or not there's a rhythm, 1 for input that it can't use, 2 for a bad option
 or an unreadable file, and 3 if the chart can't be written. On four cores, a month with 500 dropouts
 takes 2 seconds, and a year with 2,000 takes 80. Raising `--shortest` cuts that in proportion.
 
+## Monitors that poll
+A monitor that checks now and then only sees a dropout at one of its *ticks*. The summary's "times
+good to" says how far apart those were taken to be. Without `--resolution`:
+
+- If all the dropouts fall within the same five seconds of every five minutes, and fewer than a
+  quarter of those monitored five-minute ticks have a dropout, times are good to 5m.
+- Otherwise, if they all fall within the same five seconds of the minute, times are good to 1m.
+- Otherwise they're good to the longest step that divides a minute and every gap between them. With
+  no dropouts, that's 1m.
+
+The five seconds include both ends, and may lie anywhere, even across the turn of the minute. A
+timer is found at its true spacing down to two ticks, if that's longer than `--burst`. Each dot
+stays at the time that was logged.
+
+The times alone can't always tell a monitor's clock from a timer, so the rule has limits:
+
+- Other polling intervals, or later stamps, need `--resolution`.
+- A 5m timer that seldom drops the link is taken for polling. `--resolution 1m` shows it.
+- Random dropouts at a quarter or more of the five-minute checks are taken for a 5m timer, unless
+  you give `--resolution 5m`.
+- A timer of a few ticks needs more repeats to stand out, above all if it often misses. One that's
+  below `--shortest` is only found through its multiples, so lower that if you suspect one.
+
 ## How it works
 Each trial period folds the record into columns, and scores how much more often one column has a
 dropout than the others, for the time that it was monitored. Each shuffle scatters as many bursts
-over the monitored time, and gets the same search. If the record beats them all, its best period is
-fitted exactly, and compared with its multiples and fractions to find the true spacing.
+over the monitored time, or over its ticks, and gets the same search. If the record beats them all,
+its best period is fitted exactly, and compared with its multiples and fractions to find the true
+spacing.
 
 With 99 shuffles, about one random record in 100 still passes by luck. That assumes that a burst is
 as likely at one monitored moment as at another. Where monitoring ran for just 2 minutes in every
@@ -52,12 +76,18 @@ partway through the record doesn't.
 - The spiral's list of marks has one for each dropout, and no others. None is marked as a repeat
   unless there's a rhythm. Placing them and writing the SVG is only tested.
 - Joining the spans neither adds nor loses a monitored moment. Painting them is only tested.
-- A shuffle has as many times as were asked for, all of them monitored.
+- A shuffle has as many times as were asked for, all within the spans that are searched. Fitting
+  those spans to a monitor's ticks is only tested.
+- Dropouts within the same five seconds of the minute are detected as good to 1m or 5m, and no
+  others are. It's never 5m unless they're within five seconds of every five minutes. The count of
+  a quarter is only tested.
 - The step that's used to skip empty turns is the longest that reaches every hit. The rest of
   choosing the true spacing is only tested.
 
 ## What's only tested
 - A planted timer is found among noise, and its multiples and fractions lead back to it.
 - Office hours, flapping, bad days and times in whole minutes seldom pass for a rhythm.
+- Polling seldom passes for a rhythm, even with late stamps or short spans, and a polled timer gets
+  its true spacing down to two ticks.
 - The dots and the blank stretches are in the right places, as read back from the SVG.
 - The same seed gives the same chart.
