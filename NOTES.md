@@ -18,6 +18,7 @@
 6. My monitor's polling, every minute or every five, passes for a rhythm no more often than a random
    record does.
 7. The same files and seed give the same chart.
+8. The summary counts as many repeats as there are red dots.
 
 ## Other rules
 - A shuffle scatters the bursts of dropouts at random over the monitored time.
@@ -44,6 +45,9 @@
   two ticks or more is rounded down to whole ticks, and any is cut to a quarter of `--shortest`.
   Every dropout of a burst is still drawn.
 - Dropouts with the same time each get a dot, in the same place.
+- A repeat is a turn with a burst that starts on the beat, and its red dot is that burst's first
+  dropout. In a polled log that goes by the tick, and the summary's "within" is widened to reach any
+  red dot that was stamped outside the window.
 - With no rhythm, the spiral is wound at the best trial period, and the legend says so.
 - Above about 70 turns, the turns are drawn touching, and a short gap is a hairline.
 - The chart never replaces one of the input files.

@@ -4,6 +4,7 @@ import ./beat { Beat, Record }
 import ./folding { Peak, Range, Search }
 import ./monitoring { Monitoring, Time }
 import ./polling { Log }
+import ./rhythm { Rhythm }
 import ./score { Score }
 import ./shuffles
 import ./spacing
@@ -21,9 +22,6 @@ pub fn Settings.burst_gap(self) -> Int {
   in_ticks = if @burst < 2 * @resolution { @burst } else { @burst - @burst % @resolution }
   min(in_ticks, @range.shortest / 4)
 }
-
-// Monitoring had `chances` to see a repeat, and `hits` of those had a dropout.
-pub data Rhythm { beat: Beat, hits: Int, chances: Int }
 
 pub type Analysis {
   pub readonly settings: Settings,
@@ -60,12 +58,6 @@ fn best_beat(record: Record, peaks: [Peak], to_beat: Score) -> Beat {
   beats.max_by(beat => record.score(beat)) else panic("a peak beat the shuffles")
 }
 
-fn fit_rhythm(record: Record, rough: Beat) -> Rhythm {
-  beat = record.polish(rough)
-  contrast = record.tally(beat).contrast
-  Rhythm { beat, hits: contrast.hits, chances: contrast.cells }
-}
-
 fn analyze_at_resolution(dropouts: [Time], given: Monitoring, settings: Settings) -> Analysis {
   var rng = random.new(settings.seed)
   log = Log(dropouts, given, settings.resolution)
@@ -94,7 +86,8 @@ fn analyze_at_resolution(dropouts: [Time], given: Monitoring, settings: Settings
     unrounded = Record { times, monitoring, resolution: max(settings.resolution, 1000) }
     rough = best_beat(unrounded, peaks, to_beat)
     record = Record { ..unrounded, times: starts, tick: log.tick }
-    rhythm = fit_rhythm(record, spacing.true_spacing(record, rough, settings.burst_gap()))
+    beat = record.polish(spacing.true_spacing(record, rough, settings.burst_gap()))
+    rhythm = Rhythm.of(beat, record, log)
   }
 
   Analysis { settings, bursts: starts.size, curve, best, shuffle_scores, rhythm }

@@ -26,11 +26,7 @@ fn Beat.cell(self, time: Int) -> Int {
   @position(time).floor().to_int() else panic("a window isn't empty")
 }
 
-// The turn whose window holds this time, if there is one.
-pub fn Beat.turn_at(self, time: Int) -> Int? {
-  cell = @cell(time)
-  if cell.floor_mod(@columns) == 0 { cell / @columns } else { none }
-}
+pub fn Beat.due(self, turn: Int) -> F64 { @anchor + F64(turn) * @period }
 
 // How many windows' worth of time lies between turn 0's and this time.
 fn Beat.windows_before(self, time: Int) -> F64 {
@@ -38,8 +34,13 @@ fn Beat.windows_before(self, time: Int) -> F64 {
   turns.floor() + min((turns - turns.floor()) * F64(@columns), 1.0)
 }
 
-// How a beat fares. `hit_turns` are those with a dropout in their window, in order.
-pub data Tally { contrast: Contrast, hit_turns: List<Int> }
+// A turn that has a dropout in its window, and the first such dropout.
+pub data Hit { turn: Int, time: Time }
+
+// How a beat fares. The hits are in order.
+pub data Tally { contrast: Contrast, hits: List<Hit> }
+
+pub fn Tally.turns(self) -> List<Int> { @hits.map(hit => hit.turn) }
 
 // The times are sorted and monitored. No window is tightened below `resolution`. If the times can
 // only fall on ticks, the spans reach half a `tick` beyond their first and last.
@@ -59,9 +60,17 @@ pub fn Record.monitored_turns(self, beat: Beat) -> List<(Int, Int)> {
 }
 
 pub fn Record.tally(self, beat: Beat) -> Tally {
-  var cells = @times.map(time => beat.cell(time))
-  cells.dedup()
-  hit_turns = cells.filter(cell => cell % beat.columns == 0).map(cell => cell / beat.columns)
+  var hits = List<Hit>(), other_hits = 0, previous = Int.min_value()
+  for time in @times {
+    cell = beat.cell(time)
+    if cell <= previous { continue }
+    previous = cell
+    if cell % beat.columns == 0 {
+      hits.push(Hit { turn: cell / beat.columns, time })
+    } else {
+      other_hits += 1
+    }
+  }
 
   var other_cells = F64(@monitoring.total) / beat.window()
   for span in @monitoring.spans {
@@ -70,13 +79,13 @@ pub fn Record.tally(self, beat: Beat) -> Tally {
   }
 
   contrast = Contrast {
-    hits: hit_turns.size,
+    hits: hits.size,
     cells: @monitored_turns(beat).sum(((from, to)) => to - from),
-    other_hits: cells.size - hit_turns.size,
+    other_hits,
     other_cells,
   }
 
-  Tally { contrast, hit_turns }
+  Tally { contrast, hits }
 }
 
 pub fn Record.score(self, beat: Beat) -> Score { @tally(beat).contrast.score() }

@@ -5,7 +5,8 @@ test "a tally counts each window once, and only those that were monitored" {
   record = Record { times: [2, 97, 102, 150, 151, 404], monitoring, resolution: 1 }
   beat = Beat { anchor: 0.0, period: 100.0, columns: 10 }
   tally = record.tally(beat)
-  expect tally.hit_turns == [0, 1, 4]
+  expect tally.turns() == [0, 1, 4]
+  expect tally.hits.map(hit => hit.time) == [2, 97, 404]
   expect record.monitored_turns(beat) == [(0, 2), (2, 3), (4, 5)]
   expect (tally.contrast.hits, tally.contrast.cells, tally.contrast.other_hits) == (3, 4, 1)
 

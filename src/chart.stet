@@ -73,13 +73,14 @@ pub fn svg(dropouts: [Time], monitoring: Monitoring, analysis: Analysis) -> Text
   spiral = Spiral.new(winding(analysis, monitoring.extent().first), dropouts, monitoring)
   has_strays = dropouts.any(time => monitoring.reading_at(time) is none)
   method = summary.method(dropouts, monitoring, analysis)
+  repeats = analysis.rhythm?.times() else []
   picture: Html = """
     <svg xmlns="http://www.w3.org/2000/svg" viewBox="0 0 1600 990" role="img">
     <title>{headline}</title>
     {style}<rect width="1600" height="990" fill="white"/>
     {drawing.label(Point { x: 40.0, y: 56.0 }, "title", headline)}
     {paragraph(Point { x: 40.0, y: 86.0 }, "evidence", summary.evidence(analysis))}
-    {spiral.draw(dropouts, monitoring, analysis.rhythm is not none)}
+    {spiral.draw(dropouts, monitoring, repeats)}
     {score_plot.draw(analysis)}
     {legend(analysis, has_strays)}
     {paragraph(Point { x: 980.0, y: 880.0 }, "note", method)}

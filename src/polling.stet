@@ -114,12 +114,18 @@ fn Ticks.checked(self, dropouts: [Time], monitoring: Monitoring) -> Monitoring? 
 
 // A record as it's searched. If it was polled, each span covers whole ticks, with any dropout at
 // the middle of its own. If not, it's as it was given, and `tick` is 1.
-pub data Log { dropouts: List<Time>, monitoring: Monitoring, tick: Int }
+// `stamps` has the monitored dropouts as they were logged.
+pub type Log {
+  pub readonly dropouts: List<Time>,
+  pub readonly monitoring: Monitoring,
+  pub readonly tick: Int,
+  pub readonly stamps: List<Time>,
+  ticks: Ticks?,
+}
 
-fn Log.polled(dropouts: [Time], monitoring: Monitoring, tick: Int) -> Log? {
+fn Log.polled(seen: [Time], monitoring: Monitoring, tick: Int) -> Log? {
   // Whole seconds are too fine to matter.
   if tick <= 1000 { return none }
-  seen = dropouts.filter(time => monitoring.reading_at(time) is not none)
   ticks = try Ticks.of(seen, tick, tick / 2 - 1)
   numbers = try ticks.checked(seen, monitoring)
   var spans = List<Span>(), middles = List<Time>()
@@ -130,12 +136,29 @@ fn Log.polled(dropouts: [Time], monitoring: Monitoring, tick: Int) -> Log? {
   }
 
   for time in seen { middles.push(try Time.of(ticks.middle(ticks.number(time)))) }
-  Log { dropouts: middles, monitoring: try Monitoring.of(spans), tick }
+  Log { dropouts: middles, monitoring: try Monitoring.of(spans), tick, stamps: seen, ticks }
 }
 
 pub fn Log.new(dropouts: [Time], monitoring: Monitoring, resolution: Int) -> Log {
-  Log.polled(dropouts, monitoring, resolution)
-    else Log { dropouts: copy dropouts, monitoring, tick: 1 }
+  seen = dropouts.filter(time => monitoring.reading_at(time) is not none)
+  Log.polled(seen, monitoring, resolution)
+    else Log { dropouts: seen, monitoring, tick: 1, stamps: seen, ticks: none }
+}
+
+// The time that a dropout is searched at.
+pub fn Log.searched_time(self, stamp: Time) -> Int {
+  if @ticks is some(ticks) { ticks.middle(ticks.number(stamp)) } else { stamp }
+}
+
+// For each time that's searched, the first stamp that it stands for.
+pub fn Log.first_stamps(self) -> Map<Int, Time> {
+  var firsts = Map<Int, Time>()
+  for stamp in @stamps {
+    time = @searched_time(stamp)
+    firsts[time] = min(stamp, firsts.get(time) else stamp)
+  }
+
+  firsts
 }
 
 // The least time between bursts that end after `gap` of quiet. A tick can only have one.

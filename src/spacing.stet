@@ -22,8 +22,7 @@ fn best_fraction(record: Record, beat: Beat, shortest: Int) -> Beat {
 
 // The beat that keeps one turn in every `step`, starting from `turn`.
 fn every_nth(beat: Beat, step: Int, turn: Int) -> Beat {
-  anchor = beat.anchor + F64(turn) * beat.period
-  Beat { anchor, period: beat.period * F64(step), columns: beat.columns * step }
+  Beat { anchor: beat.due(turn), period: beat.period * F64(step), columns: beat.columns * step }
 }
 
 // Wound at `step` times the period, the turns with the same remainder form one line.
@@ -47,14 +46,15 @@ fn line_cost(step: Int) -> F64 { 100.0 * (F64(step).ln() + 3.0) }
 // than every turn does. A stray dropout on one of the other turns doesn't stop it.
 fn best_multiple(record: Record, beat: Beat) -> Beat {
   tally = record.tally(beat)
-  [first, .., last] = tally.hit_turns else return beat
+  turns = tally.turns()
+  [first, .., last] = turns else return beat
   runs = record.monitored_turns(beat)
   whole = tally.contrast
   var best = beat, to_beat = F64(whole.score())
 
   // Past this step, the lines would be too few or too short to hold half of the hits.
   for step in 2..=min((last - first) / 2, 2 * most_lines * (last - first) / whole.hits) {
-    lines = lines_of(tally.hit_turns, step)
+    lines = lines_of(turns, step)
     var hits = 0, cells = 0
     for index, line in lines.first_items(most_lines) {
       hits += line.hits
@@ -95,7 +95,7 @@ fn longest_step(turns: [Int]) -> Int {
 // If the hits only ever fall on every nth turn, the longer period explains the very same dropouts.
 // That's the spacing that was seen, even if the turns between were never monitored.
 fn skip_empty_turns(record: Record, beat: Beat) -> Beat {
-  turns = record.tally(beat).hit_turns
+  turns = record.tally(beat).turns()
   step = longest_step(turns)
   if step > 1 { every_nth(beat, step, turns[0]) } else { beat }
 }

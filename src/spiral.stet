@@ -72,27 +72,37 @@ fn Spiral.band(self, span: Span) -> Text {
 pub table Kind | class: Str | meaning: Str {
   other        | "other"    | "dropout"
   stray        | "stray"    | "dropout outside the monitored spans"
-  repeat       | "repeat"   | "dropout on the beat"
+  repeat       | "repeat"   | "dropout on the beat, one for each repeat"
 }
 
 data Mark { time: Time, kind: Kind }
 
-fn Spiral.kind_of(self, time: Time, monitoring: Monitoring, is_rhythm: Bool) -> Kind {
-  if monitoring.reading_at(time) is none { return :stray }
-  if is_rhythm and @beat.turn_at(time) is not none { :repeat } else { :other }
-}
-
-fn Spiral.marks(self, dropouts: [Time], monitoring: Monitoring, is_rhythm: Bool) -> List<Mark> {
+// If a repeat was logged twice, only one of the two is picked out.
+fn marks(dropouts: [Time], monitoring: Monitoring, repeats: [Time]) -> List<Mark> {
   // Each dropout gets one mark, even if another has the same time, and there are no other marks.
   claim every time: Time {
     result.count(mark => mark.time == time) == dropouts.count(dropout => dropout == time)
   }
 
   // Only a rhythm has repeats to pick out.
-  claim is_rhythm or every mark in result { mark.kind != :repeat }
+  claim every mark in result {
+    if mark.kind == :repeat { repeats.has(mark.time) }
+  }
 
-  marks = dropouts.map(time => Mark { time, kind: @kind_of(time, monitoring, is_rhythm) })
-  marks.sorted_by(mark => Int(mark.kind))
+  var marked = List<Mark>(), unpicked = Set.of(repeats)
+  for time in dropouts {
+    kind: Kind = if unpicked.swap_remove(time) {
+      :repeat
+    } else if monitoring.reading_at(time) is none {
+      :stray
+    } else {
+      :other
+    }
+
+    marked.push(Mark { time, kind })
+  }
+
+  marked.sorted_by(mark => Int(mark.kind))
 }
 
 // Ticks around the rim for the time since the top, and the length of a turn in the middle.
@@ -130,13 +140,15 @@ fn Spiral.dial(self, is_rhythm: Bool) -> List<Html> {
   parts
 }
 
-pub fn Spiral.draw(self, dropouts: [Time], monitoring: Monitoring, is_rhythm: Bool) -> Html {
+// There are no `repeats` unless there's a rhythm.
+pub fn Spiral.draw(self, dropouts: [Time], monitoring: Monitoring, repeats: [Time]) -> Html {
   track = drawing.path("monitored", monitoring.spans.map(span => @band(span)).join("\n"))
   size = (48.0 / F64(dropouts.size).sqrt()).clamp(1.1, 5.0)
-  dots = @marks(dropouts, monitoring, is_rhythm).map(mark => {
+  dots = marks(dropouts, monitoring, repeats).map(mark => {
     turns = @turns_at(mark.time)
     drawing.dot(polar(turns, @radius(turns)), size, mark.kind.class, words.timestamp(mark.time))
   })
 
-  "<g id='track'>{track}</g>\n<g id='dial'>{@dial(is_rhythm)}</g>\n<g id='dropouts'>{dots}</g>\n"
+  dial = @dial(is_rhythm: not repeats.is_empty())
+  "<g id='track'>{track}</g>\n<g id='dial'>{dial}</g>\n<g id='dropouts'>{dots}</g>\n"
 }

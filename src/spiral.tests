@@ -13,17 +13,17 @@ test "time runs clockwise from the top, and outward" {
 
 test "repeats are picked out and painted last, but only for a rhythm" {
   monitoring = monitored([(0, 399)])
-  dropouts: List<Time> = [102, 500, 150, 150]
-  spiral = Spiral.new(hundred, dropouts, monitoring)
-  expect spiral.marks(dropouts, monitoring, true).map(mark => "{mark.time} {mark.kind.name}")
-    == ["150 other", "150 other", "500 stray", "102 repeat"]
-  expect spiral.marks(dropouts, monitoring, false).count(mark => mark.kind == :other) == 3
+  dropouts: List<Time> = [102, 500, 150, 150, 102]
+  expect marks(dropouts, monitoring, [102]).map(mark => "{mark.time} {mark.kind.name}")
+    == ["150 other", "150 other", "102 other", "500 stray", "102 repeat"]
+  expect marks(dropouts, monitoring, []).count(mark => mark.kind == :other) == 4
 }
 
 test "each dropout has one dot, inside the rim" (dropouts: List<Time>) {
   monitoring = monitored([(0, 150), (300, 399)])
   spiral = Spiral.new(hundred, dropouts, monitoring)
-  expect spiral.draw(dropouts, monitoring, true).text().count("<circle") == dropouts.size
+  expect spiral.draw(dropouts, monitoring, dropouts.first_items(1)).text().count("<circle")
+    == dropouts.size
   for time in dropouts {
     expect inner_radius <= spiral.radius(spiral.turns_at(time)) <= outer_radius + 0.01
   }

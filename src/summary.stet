@@ -23,9 +23,9 @@ pub fn evidence(analysis: Analysis) -> List<Text> {
     return ["{scored} was matched or beaten by {as_good} of {shuffled}."]
   }
 
-  margin = words.period(rhythm.beat.window() / 2.0)
+  margin = words.period(rhythm.margin())
   [
-    "{rhythm.hits} of {rhythm.chances} monitored repeats had a dropout within {margin}.",
+    "{rhythm.repeats.size} of {rhythm.chances} monitored repeats had a dropout within {margin}.",
     "{scored} beats all {shuffled}, whose best is {score.text(analysis.score_to_beat())}.",
   ]
 }

@@ -1,0 +1,36 @@
+// A fitted beat, with the dropouts that bear it out.
+import ./beat { Beat, Hit, Record }
+import ./monitoring { Time }
+import ./polling { Log }
+
+// Monitoring had `chances` to see a repeat. `repeats` has those that it saw, as they were logged.
+// The summary counts them and the spiral picks them out, so the two can't disagree.
+pub type Rhythm {
+  pub readonly beat: Beat,
+  pub readonly repeats: List<Hit>,
+  pub readonly chances: Int,
+}
+
+// The record has the bursts of the log.
+pub fn Rhythm.of(beat: Beat, record: Record, log: Log) -> Rhythm {
+  tally = record.tally(beat)
+  stamps = log.first_stamps()
+  repeats = tally.hits.map(hit => {
+    Hit { ..hit, time: stamps.get(hit.time) else panic("each burst was logged") }
+  })
+
+  Rhythm { beat, repeats, chances: tally.contrast.cells }
+}
+
+pub fn Rhythm.times(self) -> List<Time> { @repeats.map(repeat => repeat.time) }
+
+// How far a repeat may be from when it was due. That's half a window, unless a tick that's just
+// inside its window was stamped outside.
+pub fn Rhythm.margin(self) -> F64 {
+  var margin = @beat.window() / 2.0
+  for repeat in @repeats {
+    margin = max(margin, (F64(repeat.time) - @beat.due(repeat.turn)).abs())
+  }
+
+  margin
+}
