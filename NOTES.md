@@ -11,7 +11,8 @@
 ## Rules that must always hold
 1. Every dropout appears exactly once on the spiral, at its own time.
 2. Time that nobody monitored is blank, and time that somebody monitored isn't.
-3. No rhythm is announced unless it beats every shuffled record. A tie loses.
+3. No rhythm is announced unless it beats every shuffled record, both as a trial period and as the
+   period that's announced. A tie loses.
 4. When a period and its multiples explain the same dropouts, I'm told the true spacing, however
    coarsely the times were logged, down to two ticks.
 5. My monitoring hours, a flapping link or rounded times don't pass for a rhythm.

@@ -60,7 +60,8 @@ Each trial period folds the record into columns, and scores how much more often 
 dropout than the others, for the time that it was monitored. Each shuffle scatters as many bursts
 over the monitored time, or over its ticks, and gets the same search. If the record beats them all,
 its best period is fitted exactly, and compared with its multiples and fractions to find the true
-spacing.
+spacing. That has to beat the shuffles too, by its own score. If it doesn't, which happens after a
+few narrow wins, the summary says so and there's no rhythm.
 
 With 99 shuffles, about one random record in 100 still passes by luck. That assumes that a burst is
 as likely at one monitored moment as at another. Where monitoring ran for just 2 minutes in every
@@ -71,8 +72,8 @@ Only the strongest rhythm is reported, and it has to keep its phase, which a tim
 partway through the record doesn't.
 
 ## What's proved
-- A rhythm is announced exactly when the record's best score is above that of every shuffle.
-  Working out the scores is only tested.
+- A rhythm is announced exactly when the best trial period and the fitted one both score above
+  every shuffle. Working out the scores is only tested.
 - The spiral's list of marks has one for each dropout, and no others. None is marked as a repeat
   unless there's a rhythm. Placing them and writing the SVG is only tested.
 - Joining the spans neither adds nor loses a monitored moment. Painting them is only tested.

@@ -29,11 +29,19 @@ pub type Analysis {
   pub readonly curve: List<Peak?>,
   pub readonly best: Peak?,
   pub readonly shuffle_scores: List<Score>,
-  pub readonly rhythm: Rhythm?,
+  pub readonly fit: Rhythm?,
 }
   claim @shuffle_scores.size == @settings.shuffles
-  // There's a rhythm exactly when the record's best score beats that of every shuffle.
-  claim (@rhythm is not none) == (@best is some(peak) and @shuffle_scores.all(s => peak.score > s))
+  // A period is fitted exactly when the record's best score beats that of every shuffle.
+  claim (@fit is not none) == (@best is some(peak) and @shuffle_scores.all(s => peak.score > s))
+
+// What's announced. Fitting moves the period, so it has to beat the shuffles again in its own
+// right.
+pub fn Analysis.rhythm(self) -> read Rhythm? {
+  claim (result is not none) == (@fit is some(fit) and @shuffle_scores.all(s => fit.score > s))
+
+  if @fit is some(fit) and fit.beats(@shuffle_scores) { fit } else { none }
+}
 
 pub fn Analysis.best_score(self) -> Score { @best?.score else 0 }
 
@@ -78,7 +86,7 @@ fn analyze_at_resolution(dropouts: [Time], given: Monitoring, settings: Settings
   shuffle_scores = search.best_scores(records)
 
   to_beat = shuffle_scores.max() else panic("there are shuffles")
-  var rhythm: Rhythm? = none
+  var fit: Rhythm? = none
   if best is some(peak) and peak.score > to_beat {
     // Peaks are compared on the unrounded times, where none can gain by the logger's ticks. But
     // those would blur a spacing of a few ticks, so that's found from the times as they were
@@ -87,10 +95,10 @@ fn analyze_at_resolution(dropouts: [Time], given: Monitoring, settings: Settings
     rough = best_beat(unrounded, peaks, to_beat)
     record = Record { ..unrounded, times: starts, tick: log.tick }
     beat = record.polish(spacing.true_spacing(record, rough, settings.burst_gap()))
-    rhythm = Rhythm.of(beat, record, log)
+    fit = Rhythm.of(beat, record, log)
   }
 
-  Analysis { settings, bursts: starts.size, curve, best, shuffle_scores, rhythm }
+  Analysis { settings, bursts: starts.size, curve, best, shuffle_scores, fit }
 }
 
 // A timer that fills many five-minute ticks is seen up to five minutes late, so at a resolution of
@@ -100,15 +108,15 @@ fn timer_behind_polls(dropouts: [Time], monitoring: Monitoring, settings: Settin
   if not polling.may_be_busy_polls(dropouts, settings.resolution) { return none }
   coarse = Settings { ..settings, resolution: polling.five_minutes, shuffles: 19 }
   found = analyze_at_resolution(dropouts, monitoring, coarse)
-  rhythm = try found.rhythm
+  rhythm = try found.rhythm()
   is_tight = rhythm.beat.window() < F64(2 * coarse.resolution)
   if is_tight and 2 * found.best_score() > 3 * found.score_to_beat() { rhythm } else { none }
 }
 
 pub fn analyze(dropouts: [Time], monitoring: Monitoring, settings: Settings) -> Analysis {
   found = analyze_at_resolution(dropouts, monitoring, settings)
-  rhythm = found.rhythm else return found
+  fit = found.fit else return found
   timer = timer_behind_polls(dropouts, monitoring, settings) else return found
-  is_same = (timer.beat.period - rhythm.beat.period).abs() < 1.0
-  if is_same { found } else { Analysis { ..found, rhythm: timer } }
+  is_same = (timer.beat.period - fit.beat.period).abs() < 1.0
+  if is_same { found } else { Analysis { ..found, fit: timer } }
 }

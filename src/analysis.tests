@@ -18,7 +18,7 @@ test "a timer is found among three times as many other dropouts" {
   monitoring = office_hours(12)
   expiries = timer(monitoring, 197 * minute, minute)
   dropouts = expiries + noise(monitoring, 3 * expiries.size, 1)
-  rhythm = analyze(dropouts, monitoring, settings(2 * hour, 2 * day)).rhythm else panic("missed")
+  rhythm = analyze(dropouts, monitoring, settings(2 * hour, 2 * day)).rhythm() else panic("missed")
   expect (rhythm.beat.period - F64(197 * minute)).abs() < F64(second)
 }
 
@@ -26,7 +26,7 @@ test "the true spacing is found, whether it's inside the range, below it or abov
   monitoring = nonstop(6)
   period = each(41, 197, 611) * minute
   dropouts = timer(monitoring, period, 20 * second) + noise(monitoring, 5, 1)
-  rhythm = analyze(dropouts, monitoring, settings(3 * hour, 6 * hour)).rhythm else panic("missed")
+  rhythm = analyze(dropouts, monitoring, settings(3 * hour, 6 * hour)).rhythm() else panic("missed")
   expect (rhythm.beat.period - F64(period)).abs() < F64(2 * second)
 }
 
@@ -41,7 +41,7 @@ test "the true spacing is found from any multiple, however coarse the ticks, dow
   dropouts = polled(timer(monitoring, period), tick)
   tried = period * rng.between(2, 4)
   chosen = Settings { ..settings(tried, tried, tick), burst: rng.below(period) }
-  rhythm = analyze(dropouts, monitoring, chosen).rhythm else panic("missed")
+  rhythm = analyze(dropouts, monitoring, chosen).rhythm() else panic("missed")
   expect rhythm.beat.period.is_near(F64(period), 0.001 * F64(period))
 }
 
@@ -53,7 +53,7 @@ test "late stamps, misses and other dropouts don't bend a timer of whole ticks" 
   expiries = timer(monitoring, period).filter(_ => rng.below(10) < 7)
   dropouts = polled(expiries + noise(monitoring, expiries.size / 3, seed), tick, 5 * second)
   chosen = settings(2 * period, 2 * period, tick)
-  rhythm = analyze(dropouts, monitoring, chosen).rhythm else panic("missed")
+  rhythm = analyze(dropouts, monitoring, chosen).rhythm() else panic("missed")
   expect rhythm.beat.period.is_near(F64(period), 1.0)
 }
 
@@ -62,7 +62,7 @@ fn rhythm_of_busy(expiries: [Time], monitoring: Monitoring) -> Rhythm {
   dropouts = polled(expiries, 5 * minute, 2 * second)
   resolution = polling.apparent_resolution(dropouts, monitoring)
   expect resolution == minute
-  analyze(dropouts, monitoring, settings(10 * minute, 30 * minute, resolution)).rhythm
+  analyze(dropouts, monitoring, settings(10 * minute, 30 * minute, resolution)).rhythm()
     else panic("missed")
 }
 
@@ -88,7 +88,21 @@ test "a year at short periods is known to be slow" {
 
 test "too few dropouts have no rhythm" {
   dropouts = timer(nonstop(1), 5 * hour).first_items(each(0..3))
-  expect analyze(dropouts, nonstop(1), settings(4 * hour, 12 * hour)).rhythm is none
+  expect analyze(dropouts, nonstop(1), settings(4 * hour, 12 * hour)).fit is none
+}
+
+// A weak timer of 20m 27s. It was announced as 27m 59s, which scores 1.58 to the shuffles' 14.01.
+test "a fit that strays from the winning peak isn't announced" {
+  set_time_limit(120s)
+  ticks = [
+    108, 120, 124, 144, 145, 148, 149, 197, 198, 422, 423, 443, 463, 464, 471, 472, 484, 488, 492,
+    688, 692, 693, 696, 697, 713, 725, 741, 745, 749, 750,
+  ]
+
+  dropouts: List<Time> = ticks.map(tick => tick * 5 * minute)
+  found = analyze(dropouts, office_hours(3), settings(10 * minute, 28 * hour, 5 * minute))
+  expect found.best_score() > found.score_to_beat()
+  expect found.rhythm() is none
 }
 
 type Decoy = plain | flapping | bad_days | whole_minutes
@@ -113,7 +127,7 @@ test "records with no rhythm seldom pass for having one" {
   for seed in 100..120 {
     dropouts = decoy(kind, monitoring, seed)
     chosen = settings(shortest, 6 * shortest, polling.apparent_resolution(dropouts, monitoring))
-    if analyze(dropouts, monitoring, Settings { ..chosen, seed: -seed }).rhythm is not none {
+    if analyze(dropouts, monitoring, Settings { ..chosen, seed: -seed }).fit is not none {
       alarms += 1
     }
   }
@@ -141,7 +155,7 @@ fn expect_few_alarms(suspect: Int, monitoring: Monitoring, log: fn(Int) -> (List
   for seed in 100..140 {
     (dropouts, resolution) = log(seed)
     chosen = Settings { ..settings(suspect, suspect + suspect / 500, resolution), seed: -seed }
-    if analyze(dropouts, monitoring, chosen).rhythm is not none { alarms += 1 }
+    if analyze(dropouts, monitoring, chosen).fit is not none { alarms += 1 }
   }
 
   expect alarms <= 8

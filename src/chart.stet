@@ -12,7 +12,7 @@ const style: Html = embed "style.html"
 
 // With no rhythm, the spiral shows how little the best trial has to offer.
 fn winding(analysis: Analysis, start: Time) -> Beat {
-  if analysis.rhythm is some(rhythm) { return rhythm.beat }
+  if analysis.rhythm() is some(rhythm) { return rhythm.beat }
   if analysis.best is some(peak) { return Beat.of(peak) }
   range = analysis.settings.range
   Beat {
@@ -31,7 +31,7 @@ fn paragraph(top: Point, class: Str, lines: [Text]) -> List<Html> {
 // Explains the band, and the kinds of dot that the spiral has.
 fn legend(analysis: Analysis, has_strays: Bool) -> List<Html> {
   (x, y) = (980.0, 706.0)
-  heading = if analysis.rhythm is not none {
+  heading = if analysis.rhythm() is not none {
     "The spiral is wound at the rhythm's period"
   } else if analysis.best is not none {
     "The spiral is wound at the best trial period, so any line-up may be luck"
@@ -55,7 +55,7 @@ fn legend(analysis: Analysis, has_strays: Bool) -> List<Html> {
   ]
 
   var kinds: List<Kind> = [:other]
-  if analysis.rhythm is not none { kinds.push(:repeat) }
+  if analysis.rhythm() is not none { kinds.push(:repeat) }
   if has_strays { kinds.push(:stray) }
   for index, kind in kinds {
     row = y + 77.0 + 24.0 * F64(index)
@@ -73,7 +73,7 @@ pub fn svg(dropouts: [Time], monitoring: Monitoring, analysis: Analysis) -> Text
   spiral = Spiral.new(winding(analysis, monitoring.extent().first), dropouts, monitoring)
   has_strays = dropouts.any(time => monitoring.reading_at(time) is none)
   method = summary.method(dropouts, monitoring, analysis)
-  repeats = analysis.rhythm?.times() else []
+  repeats = analysis.rhythm()?.times() else []
   picture: Html = """
     <svg xmlns="http://www.w3.org/2000/svg" viewBox="0 0 1600 990" role="img">
     <title>{headline}</title>

@@ -17,6 +17,8 @@ fn with_tool(scene: fn()) {
       ("empty", ""),
       ("flap", "100\n110\n141\n"),
       ("timer", timer),
+      ("lucky", "25441\n144724\n16261\n65703\n131642\n"),
+      ("lucky-spans", "10607,91568\n128397,162144\n"),
     ],
     scene,
   )
@@ -54,6 +56,19 @@ test "a record with no rhythm is said to have none" with scenarios {
 
       """
     expect run_command("empty spans {quick}").stderr.starts_with("No rhythm found.")
+  })
+}
+
+test "a period that loses to the shuffles once it's fitted isn't announced" with scenarios {
+  with_tool(() => {
+    result = run_command("lucky lucky-spans --shuffles 19")
+    expect result.stderr.lines()[..3] == [
+      "No rhythm found.",
+      "The best score, 14.26, beats all 19 shuffled records, whose best is 14.25.",
+      "But once its period is fitted, it only scores 10.82.",
+    ]
+
+    expect not result.stdout.contains("class='repeat")
   })
 }
 

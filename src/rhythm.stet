@@ -2,11 +2,13 @@
 import ./beat { Beat, Hit, Record }
 import ./monitoring { Time }
 import ./polling { Log }
+import ./score { Score }
 
 // Monitoring had `chances` to see a repeat. `repeats` has those that it saw, as they were logged.
 // The summary counts them and the spiral picks them out, so the two can't disagree.
 pub type Rhythm {
   pub readonly beat: Beat,
+  pub readonly score: Score,
   pub readonly repeats: List<Hit>,
   pub readonly chances: Int,
 }
@@ -19,7 +21,12 @@ pub fn Rhythm.of(beat: Beat, record: Record, log: Log) -> Rhythm {
     Hit { ..hit, time: stamps.get(hit.time) else panic("each burst was logged") }
   })
 
-  Rhythm { beat, repeats, chances: tally.contrast.cells }
+  Rhythm { beat, score: tally.contrast.score(), repeats, chances: tally.contrast.cells }
+}
+
+// A tie loses.
+pub fn Rhythm.beats(self, shuffle_scores: [Score]) -> Bool {
+  shuffle_scores.all(score => @score > score)
 }
 
 pub fn Rhythm.times(self) -> List<Time> { @repeats.map(repeat => repeat.time) }

@@ -11,3 +11,12 @@ test "a repeat is the first stamp of its tick, and the margin reaches it" {
   expect rhythm.times() == [600_000, 1_204_000, 1_802_000]
   expect rhythm.margin() == 31_000.0
 }
+
+test "a tie with a shuffle loses" {
+  beat = Beat { anchor: 0.0, period: 100.0, columns: 10 }
+  log = Log([0, 100, 200], monitored([(0, 299)]), 1)
+  record = Record { times: log.dropouts, monitoring: log.monitoring, resolution: 1 }
+  rhythm = Rhythm.of(beat, record, log)
+  expect rhythm.beats([0, rhythm.score - 1])
+  expect not rhythm.beats([0, rhythm.score])
+}

@@ -110,7 +110,7 @@ pub fn draw(analysis: Analysis) -> Html {
     ),
   ])
 
-  if analysis.rhythm is some(rhythm) {
+  if analysis.rhythm() is some(rhythm) {
     parts.append(axes.marker(rhythm.beat.period, analysis.best_score()))
   }
 

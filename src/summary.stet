@@ -7,9 +7,9 @@ import ./words
 pub const no_rhythm = "No rhythm found"
 
 pub fn headline(analysis: Analysis) -> Text {
-  claim (result == no_rhythm) == (analysis.rhythm is none)
+  claim (result == no_rhythm) == (analysis.rhythm() is none)
 
-  rhythm = analysis.rhythm else return no_rhythm
+  rhythm = analysis.rhythm() else return no_rhythm
   "Dropouts repeat every " + words.period(rhythm.beat.period)
 }
 
@@ -18,15 +18,19 @@ pub fn evidence(analysis: Analysis) -> List<Text> {
   (best, settings) = (analysis.best_score(), analysis.settings)
   scored = "The best score, {score.text(best)},"
   shuffled = "{settings.shuffles} shuffled records"
-  rhythm = analysis.rhythm else {
+  fit = analysis.fit else {
     as_good = analysis.shuffle_scores.count(other => other >= best)
     return ["{scored} was matched or beaten by {as_good} of {shuffled}."]
   }
 
+  won = "{scored} beats all {shuffled}, whose best is {score.text(analysis.score_to_beat())}."
+  rhythm = analysis.rhythm()
+    else return [won, "But once its period is fitted, it only scores {score.text(fit.score)}."]
+
   margin = words.period(rhythm.margin())
   [
     "{rhythm.repeats.size} of {rhythm.chances} monitored repeats had a dropout within {margin}.",
-    "{scored} beats all {shuffled}, whose best is {score.text(analysis.score_to_beat())}.",
+    won,
   ]
 }
 
