@@ -102,21 +102,35 @@ fn analyze_at_resolution(dropouts: [Time], given: Monitoring, settings: Settings
 }
 
 // A timer that fills many five-minute ticks is seen up to five minutes late, so at a resolution of
-// a minute, only the ticks or a multiple line up. This looks for it among those ticks. It has to
-// be tight and win by far, or luck or a busy hour could displace a true 5m rhythm.
-fn timer_behind_polls(dropouts: [Time], monitoring: Monitoring, settings: Settings) -> Rhythm? {
-  if not polling.may_be_busy_polls(dropouts, settings.resolution) { return none }
-  coarse = Settings { ..settings, resolution: polling.five_minutes, shuffles: 19 }
-  found = analyze_at_resolution(dropouts, monitoring, coarse)
-  rhythm = try found.rhythm()
-  is_tight = rhythm.beat.window() < F64(2 * coarse.resolution)
-  if is_tight and 2 * found.best_score() > 3 * found.score_to_beat() { rhythm } else { none }
+// a minute, only the ticks or a multiple line up. This looks for it among those ticks, if it's
+// other than `fit`. It has to be tight and win by far, or luck or a busy hour could displace a true
+// 5m rhythm.
+fn timer_behind_polls(
+  dropouts: [Time],
+  monitoring: Monitoring,
+  settings: Settings,
+  fit: Rhythm,
+) -> Rhythm? {
+  coarse = Settings { ..settings, resolution: polling.five_minutes }
+
+  // A few shuffles rule out most logs, so only the rest pay for a second search in full.
+  glance = analyze_at_resolution(dropouts, monitoring, Settings { ..coarse, shuffles: 19 })
+  timer = try glance.rhythm()
+  is_tight = timer.beat.window() < F64(2 * coarse.resolution)
+  is_same = (timer.beat.period - fit.beat.period).abs() < 1.0
+  if is_same or not is_tight or 2 * glance.best_score() <= 3 * glance.score_to_beat() {
+    return none
+  }
+
+  if settings.shuffles == 19 { return timer }
+  full = analyze_at_resolution(dropouts, monitoring, coarse)
+  full.rhythm()
 }
 
 pub fn analyze(dropouts: [Time], monitoring: Monitoring, settings: Settings) -> Analysis {
   found = analyze_at_resolution(dropouts, monitoring, settings)
   fit = found.fit else return found
-  timer = timer_behind_polls(dropouts, monitoring, settings) else return found
-  is_same = (timer.beat.period - fit.beat.period).abs() < 1.0
-  if is_same { found } else { Analysis { ..found, fit: timer } }
+  if not polling.may_be_busy_polls(dropouts, settings.resolution) { return found }
+  timer = timer_behind_polls(dropouts, monitoring, settings, fit) else return found
+  Analysis { ..found, fit: timer }
 }

@@ -126,5 +126,6 @@ check("a day of it", dropouts[:50], 1, ["repeat every 10m."], "--resolution 5m")
 for period, name in [(720, "12m."), (750, "12m 30s."), (727, "12m 7")]:
     dropouts = [time + -time % 300 for time in range(100, DAY, period)]
     check("a busy timer", dropouts, 1, ["repeat every " + name, "good to 1m"], "--shuffles 19")
+check("a busy timer and 99 shuffles", dropouts, 1, ["repeat every 12m 7", "beats all 99"])
 
 sys.exit("\n".join(failures) or 0)
