@@ -1,9 +1,10 @@
 // Decides whether a record has a rhythm.
 import random
 import ./beat { Beat, Record }
+import ./bursts { Bursts }
 import ./folding { Peak, Range, Search }
 import ./monitoring { Monitoring, Time }
-import ./polling { Log }
+import ./polling
 import ./rhythm { Rhythm }
 import ./score { Score }
 import ./shuffles
@@ -66,11 +67,19 @@ fn best_beat(record: Record, peaks: [Peak], to_beat: Score) -> Beat {
   beats.max_by(beat => record.score(beat)) else panic("a peak beat the shuffles")
 }
 
+fn Settings.bursts(self, dropouts: [Time], monitoring: Monitoring) -> Bursts {
+  Bursts(dropouts, monitoring, @resolution, @burst_gap())
+}
+
+fn fit_rhythm(bursts: Bursts, rough: Beat, settings: Settings) -> Rhythm {
+  record = bursts.record()
+  Rhythm.of(record.polish(spacing.true_spacing(record, rough, settings.burst_gap())), bursts)
+}
+
 fn analyze_at_resolution(dropouts: [Time], given: Monitoring, settings: Settings) -> Analysis {
   var rng = random.new(settings.seed)
-  log = Log(dropouts, given, settings.resolution)
-  (monitoring, gap) = (log.monitoring, log.burst_gap(settings.burst_gap()))
-  starts = shuffles.burst_starts(log.dropouts, monitoring, gap)
+  bursts = settings.bursts(dropouts, given)
+  (monitoring, starts) = (bursts.log.monitoring, bursts.starts)
   search = Search { monitoring, range: settings.range, resolution: settings.resolution }
   times = shuffles.unround(starts, monitoring, settings.resolution, edit rng)
   curve = search.curve(times)
@@ -80,7 +89,7 @@ fn analyze_at_resolution(dropouts: [Time], given: Monitoring, settings: Settings
   // Each shuffle gets the same search, so it has as many chances to be lucky as the record had.
   var records = List<List<Time>>()
   for _ in 0..settings.shuffles {
-    records.push(shuffles.scatter(starts.size, monitoring, gap, log.tick, edit rng))
+    records.push(shuffles.scatter(starts.size, monitoring, bursts.gap, bursts.log.tick, edit rng))
   }
 
   shuffle_scores = search.best_scores(records)
@@ -91,11 +100,8 @@ fn analyze_at_resolution(dropouts: [Time], given: Monitoring, settings: Settings
     // Peaks are compared on the unrounded times, where none can gain by the logger's ticks. But
     // those would blur a spacing of a few ticks, so that's found from the times as they were
     // logged.
-    unrounded = Record { times, monitoring, resolution: max(settings.resolution, 1000) }
-    rough = best_beat(unrounded, peaks, to_beat)
-    record = Record { ..unrounded, times: starts, tick: log.tick }
-    beat = record.polish(spacing.true_spacing(record, rough, settings.burst_gap()))
-    fit = Rhythm.of(beat, record, log)
+    unrounded = Record { ..bursts.record(), times, tick: 1 }
+    fit = fit_rhythm(bursts, best_beat(unrounded, peaks, to_beat), settings)
   }
 
   Analysis { settings, bursts: starts.size, curve, best, shuffle_scores, fit }

@@ -1,7 +1,7 @@
 // A fitted beat, with the dropouts that bear it out.
-import ./beat { Beat, Hit, Record }
+import ./beat { Beat, Hit }
+import ./bursts { Bursts }
 import ./monitoring { Time }
-import ./polling { Log }
 import ./score { Score }
 
 // Monitoring had `chances` to see a repeat. `repeats` has those that it saw, as they were logged.
@@ -13,10 +13,9 @@ pub type Rhythm {
   pub readonly chances: Int,
 }
 
-// The record has the bursts of the log.
-pub fn Rhythm.of(beat: Beat, record: Record, log: Log) -> Rhythm {
-  tally = record.tally(beat)
-  stamps = log.first_stamps()
+pub fn Rhythm.of(beat: Beat, bursts: Bursts) -> Rhythm {
+  tally = bursts.record().tally(beat)
+  stamps = bursts.log.first_stamps()
   repeats = tally.hits.map(hit => {
     Hit { ..hit, time: stamps.get(hit.time) else panic("each burst was logged") }
   })
