@@ -33,8 +33,9 @@
 - The ticks at the very starts of the spans, or at their ends, aren't scored if they have clearly
   fewer dropouts than the others, since they may not have been checked.
 - A timer of 10m or more that's checked every five minutes gets its true spacing even if it fills a
-  quarter of the ticks. If that takes a second search, it has to beat `--shuffles` shuffles in each.
-  The summary and the plot show the first, with times that are good to 1m.
+  quarter of the ticks, unless it's too weak to displace the 5m rhythm of the first open question.
+  If it takes a second search, it has to beat `--shuffles` shuffles in each. The summary and the
+  plot show the first, with times that are good to 1m.
 - Times are kept to the millisecond. A span includes both of its ends.
 - A rhythm needs at least three repeats, so `--longest` is cut to half the record, and a record
   that's too short for `--shortest` is refused.

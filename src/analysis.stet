@@ -133,10 +133,34 @@ fn timer_behind_polls(
   full.rhythm()
 }
 
+// If `fit` is a multiple of such a timer, the timer can be found among its fractions, even when
+// it's too weak to win a search of its own. It may also be half a multiple, which passes through
+// two of the timer's ticks.
+fn fraction_behind_polls(
+  dropouts: [Time],
+  monitoring: Monitoring,
+  settings: Settings,
+  fit: Rhythm,
+) -> Rhythm? {
+  coarse = Settings { ..settings, resolution: polling.five_minutes }
+  bursts = coarse.bursts(dropouts, monitoring)
+  record = bursts.record()
+  multiples = [fit.beat, spacing.every_nth(fit.beat, 2, 0)]
+
+  // A half has to be two ticks.
+  timers = multiples
+    .filter(beat => record.ticks_in(beat.period) >= 4)
+    .map(beat => fit_rhythm(bursts, record.polish(beat), coarse))
+  timer = try timers.max_by(rhythm => rhythm.score)
+  if timer.beat.period < 0.75 * fit.beat.period { timer } else { none }
+}
+
 pub fn analyze(dropouts: [Time], monitoring: Monitoring, settings: Settings) -> Analysis {
   found = analyze_at_resolution(dropouts, monitoring, settings)
   fit = found.fit else return found
   if not polling.may_be_busy_polls(dropouts, settings.resolution) { return found }
-  timer = timer_behind_polls(dropouts, monitoring, settings, fit) else return found
+  timer = timer_behind_polls(dropouts, monitoring, settings, fit)
+    else fraction_behind_polls(dropouts, monitoring, settings, fit)
+    else return found
   Analysis { ..found, fit: timer }
 }

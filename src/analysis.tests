@@ -73,6 +73,17 @@ test "a timer keeps its spacing, even if it fills too many ticks for polling to 
   expect rhythm.beat.period.is_near(F64(period), 0.001 * F64(period))
 }
 
+test "nor is it given a multiple, if the record is too short for it to stand out among the ticks" {
+  set_time_limit(120s)
+  (period, monitoring) = (each(700, 750, 800, 850, 950) * second, monitored([(0, 8 * hour)]))
+  dropouts = polled(timer(monitoring, period), 5 * minute, 2 * second)
+  resolution = polling.apparent_resolution(dropouts, monitoring)
+  expect resolution == minute
+  rhythm = analyze(dropouts, monitoring, settings(10 * minute, 2 * hour, resolution)).rhythm()
+    else panic("missed")
+  expect rhythm.beat.period.is_near(F64(period), 0.005 * F64(period))
+}
+
 test "a 5m timer that drops the link at half of its ticks isn't given a longer period" {
   set_time_limit(120s)
   var rng = random.new(each(0..6))

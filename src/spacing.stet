@@ -21,7 +21,7 @@ fn best_fraction(record: Record, beat: Beat, shortest: Int) -> Beat {
 }
 
 // The beat that keeps one turn in every `step`, starting from `turn`.
-fn every_nth(beat: Beat, step: Int, turn: Int) -> Beat {
+pub fn every_nth(beat: Beat, step: Int, turn: Int) -> Beat {
   Beat { anchor: beat.due(turn), period: beat.period * F64(step), columns: beat.columns * step }
 }
 
