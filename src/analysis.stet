@@ -3,7 +3,7 @@ import random
 import ./beat { Beat, Record }
 import ./bursts { Bursts }
 import ./folding { Peak, Range, Search }
-import ./monitoring { Monitoring, Time }
+import ./monitoring { Monitoring, Time, is_covered }
 import ./polling
 import ./rhythm { Rhythm }
 import ./score { Score }
@@ -40,6 +40,8 @@ pub type Analysis {
 // right.
 pub fn Analysis.rhythm(self) -> read Rhythm? {
   claim (result is not none) == (@fit is some(fit) and @shuffle_scores.all(s => fit.score > s))
+  claim if result is some(rhythm) { @fit is some(fit) and identical(rhythm, fit) }
+  claim if result is some(rhythm) { rhythm.repeats.size >= 3 }
 
   if @fit is some(fit) and fit.beats(@shuffle_scores) { fit } else { none }
 }
@@ -67,16 +69,25 @@ fn best_beat(record: Record, peaks: [Peak], to_beat: Score) -> Beat {
   beats.max_by(beat => record.score(beat)) else panic("a peak beat the shuffles")
 }
 
+fn Settings.at_five_minutes(self) -> Settings {
+  Settings { ..self, resolution: polling.five_minutes }
+}
+
 fn Settings.bursts(self, dropouts: [Time], monitoring: Monitoring) -> Bursts {
   Bursts(dropouts, monitoring, @resolution, @burst_gap())
 }
 
 fn fit_rhythm(bursts: Bursts, rough: Beat, settings: Settings) -> Rhythm {
+  claim result.is_from(bursts)
+
   record = bursts.record()
   Rhythm.of(record.polish(spacing.true_spacing(record, rough, settings.burst_gap())), bursts)
 }
 
 fn analyze_at_resolution(dropouts: [Time], given: Monitoring, settings: Settings) -> Analysis {
+  claim result.settings == settings
+  claim if result.fit is some(fit) { fit.is_from(settings.bursts(dropouts, given)) }
+
   var rng = random.new(settings.seed)
   bursts = settings.bursts(dropouts, given)
   (monitoring, starts) = (bursts.log.monitoring, bursts.starts)
@@ -117,7 +128,17 @@ fn timer_behind_polls(
   settings: Settings,
   fit: Rhythm,
 ) -> Rhythm? {
-  coarse = Settings { ..settings, resolution: polling.five_minutes }
+  claim if result is some(timer) {
+    timer.is_from(settings.at_five_minutes().bursts(dropouts, monitoring))
+  }
+
+  // It beats as many shuffles of those ticks as were asked for.
+  claim if result is some(timer) {
+    full = analyze_at_resolution(dropouts, monitoring, settings.at_five_minutes())
+    full.shuffle_scores.size == settings.shuffles and full.shuffle_scores.all(s => timer.score > s)
+  }
+
+  coarse = settings.at_five_minutes()
 
   // A few shuffles rule out most logs, so only the rest pay for a second search in full.
   glance = analyze_at_resolution(dropouts, monitoring, Settings { ..coarse, shuffles: 19 })
@@ -142,20 +163,40 @@ fn fraction_behind_polls(
   settings: Settings,
   fit: Rhythm,
 ) -> Rhythm? {
-  coarse = Settings { ..settings, resolution: polling.five_minutes }
+  claim if result is some(timer) {
+    timer.is_from(settings.at_five_minutes().bursts(dropouts, monitoring))
+  }
+
+  coarse = settings.at_five_minutes()
   bursts = coarse.bursts(dropouts, monitoring)
   record = bursts.record()
-  multiples = [fit.beat, spacing.every_nth(fit.beat, 2, 0)]
+  var best: Rhythm? = none
+  for multiple in [fit.beat, spacing.every_nth(fit.beat, 2, 0)] {
+    // A half has to be two ticks.
+    if record.ticks_in(multiple.period) < 4 { continue }
+    found = fit_rhythm(bursts, record.polish(multiple), coarse)
+    if found.score > (best?.score else 0) { best = found }
+  }
 
-  // A half has to be two ticks.
-  timers = multiples
-    .filter(beat => record.ticks_in(beat.period) >= 4)
-    .map(beat => fit_rhythm(bursts, record.polish(beat), coarse))
-  timer = try timers.max_by(rhythm => rhythm.score)
+  timer = try best
   if timer.beat.period < 0.75 * fit.beat.period { timer } else { none }
 }
 
 pub fn analyze(dropouts: [Time], monitoring: Monitoring, settings: Settings) -> Analysis {
+  claim result.settings == settings
+
+  // However the period was come by, it's judged by its own score on these dropouts.
+  claim if result.fit is some(fit) {
+    fit.is_from(settings.bursts(dropouts, monitoring))
+      or fit.is_from(settings.at_five_minutes().bursts(dropouts, monitoring))
+  }
+
+  claim if result.fit is some(fit) {
+    every repeat in fit.repeats {
+      dropouts.has(repeat.time) and is_covered(monitoring.spans, repeat.time)
+    }
+  }
+
   found = analyze_at_resolution(dropouts, monitoring, settings)
   fit = found.fit else return found
   if not polling.may_be_busy_polls(dropouts, settings.resolution) { return found }

@@ -11,7 +11,7 @@ const fitting_error = 0.01
 
 // Repeats are due at `anchor + turn * period`, in milliseconds since 1970. Each has a
 // window around it, and `columns` such windows would fill a turn.
-pub data Beat { anchor: F64, period: F64, columns: Int }
+pub data Beat { anchor: F64, period: F64, columns: Int } where columns > 0
 
 pub fn Beat.of(peak: Peak) -> Beat {
   Beat { anchor: peak.center, period: peak.period, columns: peak.columns }
@@ -38,7 +38,20 @@ fn Beat.windows_before(self, time: Int) -> F64 {
 pub data Hit { turn: Int, time: Time }
 
 // How a beat fares. The hits are in order.
-pub data Tally { contrast: Contrast, hits: List<Hit> }
+pub type Tally { pub readonly contrast: Contrast, pub readonly hits: List<Hit> }
+  claim @contrast.hits == @hits.size and are_separate(@hits)
+
+// True if the turns rise, and no two share a dropout.
+pub spec fn are_separate(hits: [Hit]) -> Bool {
+  every i in 0..hits.size, j in 0..hits.size {
+    if i < j { hits[i].turn < hits[j].turn and hits[i].time != hits[j].time }
+  }
+}
+
+// True if the time is in the window of that turn.
+pub spec fn Beat.is_in_window(self, turn: Int, time: Time) -> Bool {
+  @position(time).floor().to_int() is some(cell) and cell == turn * @columns
+}
 
 pub fn Tally.turns(self) -> List<Int> { @hits.map(hit => hit.turn) }
 
@@ -60,8 +73,18 @@ pub fn Record.monitored_turns(self, beat: Beat) -> List<(Int, Int)> {
 }
 
 pub fn Record.tally(self, beat: Beat) -> Tally {
+  claim every hit in result.hits {
+    @times.has(hit.time) and beat.is_in_window(hit.turn, hit.time)
+  }
+
   var hits = List<Hit>(), other_hits = 0, previous = Int.min_value()
   for time in @times {
+    invariant are_separate(hits)
+    invariant every hit in hits { hit.turn * beat.columns <= previous }
+    invariant every hit in hits {
+      @times.has(hit.time) and beat.is_in_window(hit.turn, hit.time)
+    }
+
     cell = beat.cell(time)
     if cell <= previous { continue }
     previous = cell

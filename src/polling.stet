@@ -1,5 +1,5 @@
 // A monitor that polls only sees a dropout at one of its *ticks*, and stamps it a little late.
-import ./monitoring { Monitoring, Span, Time }
+import ./monitoring { Monitoring, Span, Time, is_covered }
 import ./score { Contrast }
 
 const minute = 60_000
@@ -9,7 +9,7 @@ pub const five_minutes = 300_000
 const usual_spread = 5000
 
 // The stamps of tick n fall from `first + n * step` until `spread` after that.
-data Ticks { step: Int, first: Int, spread: Int }
+data Ticks { step: Int, first: Int, spread: Int } where step > 0
 
 // The ticks that are `step` apart and hold every dropout, unless the stamps would have to spread
 // by more than `limit`. There are none without a dropout.
@@ -140,21 +140,28 @@ fn Log.polled(seen: [Time], monitoring: Monitoring, tick: Int) -> Log? {
 }
 
 pub fn Log.new(dropouts: [Time], monitoring: Monitoring, resolution: Int) -> Log {
+  claim every time: Time {
+    result.stamps.has(time) == (dropouts.has(time) and is_covered(monitoring.spans, time))
+  }
+
   seen = dropouts.filter(time => monitoring.reading_at(time) is not none)
   Log.polled(seen, monitoring, resolution)
     else Log { dropouts: seen, monitoring, tick: 1, stamps: seen, ticks: none }
 }
 
 // The time that a dropout is searched at.
-pub fn Log.searched_time(self, stamp: Time) -> Int {
-  if @ticks is some(ticks) { ticks.middle(ticks.number(stamp)) } else { stamp }
+pub spec fn Log.searched_time(self, stamp: Time) -> Int {
+  ticks = @ticks else return stamp
+  ticks.first + (stamp - ticks.first).floor_div(ticks.step) * ticks.step + ticks.spread / 2
 }
 
 // For each time that's searched, the first stamp that it stands for.
 pub fn Log.first_stamps(self) -> Map<Int, Time> {
+  claim every time, stamp in result { @stamps.has(stamp) and @searched_time(stamp) == time }
+
   var firsts = Map<Int, Time>()
   for stamp in @stamps {
-    time = @searched_time(stamp)
+    time = if @ticks is some(ticks) { ticks.middle(ticks.number(stamp)) } else { stamp }
     firsts[time] = min(stamp, firsts.get(time) else stamp)
   }
 

@@ -1,7 +1,8 @@
 // A fitted beat, with the dropouts that bear it out.
-import ./beat { Beat, Hit }
+import ./beat { Beat, Hit, are_separate }
 import ./bursts { Bursts }
 import ./monitoring { Time }
+import ./polling { Log }
 import ./score { Score }
 
 // Monitoring had `chances` to see a repeat. `repeats` has those that it saw, as they were logged.
@@ -12,14 +13,35 @@ pub type Rhythm {
   pub readonly repeats: List<Hit>,
   pub readonly chances: Int,
 }
+  // Each repeat has a turn and a dropout of its own, and it takes three to score.
+  claim are_separate(@repeats)
+  claim @score == 0 or @repeats.size >= 3
+
+// True if the rhythm has the score of its own beat, and each repeat is a dropout on that beat.
+pub spec fn Rhythm.is_from(self, bursts: Bursts) -> Bool {
+  @score == bursts.record().score(@beat) and every repeat in @repeats {
+    bursts.log.stamps.has(repeat.time) and any start in bursts.starts {
+      start == bursts.log.searched_time(repeat.time) and @beat.is_in_window(repeat.turn, start)
+    }
+  }
+}
+
+// Takes each hit back from the time that was searched to the time that was logged.
+fn as_logged(hits: [Hit], log: Log) -> List<Hit> {
+  claim result.size == hits.size
+  claim every i, repeat in result { repeat.turn == hits[i].turn and log.stamps.has(repeat.time) }
+  claim every i, repeat in result { log.searched_time(repeat.time) == hits[i].time }
+  claim if are_separate(hits) { are_separate(result) }
+
+  stamps = log.first_stamps()
+  hits.map(hit => Hit { ..hit, time: stamps.get(hit.time) else panic("each burst was logged") })
+}
 
 pub fn Rhythm.of(beat: Beat, bursts: Bursts) -> Rhythm {
-  tally = bursts.record().tally(beat)
-  stamps = bursts.log.first_stamps()
-  repeats = tally.hits.map(hit => {
-    Hit { ..hit, time: stamps.get(hit.time) else panic("each burst was logged") }
-  })
+  claim result.is_from(bursts)
 
+  tally = bursts.record().tally(beat)
+  repeats = as_logged(tally.hits, bursts.log)
   Rhythm { beat, score: tally.contrast.score(), repeats, chances: tally.contrast.cells }
 }
 

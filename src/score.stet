@@ -26,6 +26,8 @@ fn likelihood(hits: F64, cells: F64) -> F64 {
 fn Contrast.excess(self) -> F64 { F64(@hits) * @other_cells - F64(@other_hits) * F64(@cells) }
 
 pub fn Contrast.score(self) -> Score {
+  claim result == 0 or @hits >= 3
+
   if @hits < min_repeats or @excess() <= 0.0 { return 0 }
   apart = likelihood(F64(@hits), F64(@cells)) + likelihood(F64(@other_hits), @other_cells)
   pooled = likelihood(F64(@hits + @other_hits), F64(@cells) + @other_cells)
