@@ -69,6 +69,18 @@ fn legend(analysis: Analysis, has_strays: Bool) -> List<Html> {
 }
 
 pub fn svg(dropouts: [Time], monitoring: Monitoring, analysis: Analysis) -> Text {
+  proved require if analysis.fit is some(fit) {
+    every repeat in fit.repeats { dropouts.has(repeat.time) }
+  }
+
+  // The spiral has all the dropouts, and picks out as many as the summary counts.
+  claim Spiral.draw.calls.size == 1
+  claim before Spiral.draw(_, drawn, track, picked) {
+    drawn == dropouts
+      and track.spans == monitoring.spans
+      and picked.size == (analysis.rhythm()?.repeats.size else 0)
+  }
+
   headline = summary.headline(analysis)
   spiral = Spiral.new(winding(analysis, monitoring.extent().first), dropouts, monitoring)
   has_strays = dropouts.any(time => monitoring.reading_at(time) is none)

@@ -3,7 +3,7 @@ import markup
 import math { tau }
 import ./beat { Beat }
 import ./drawing { Point, number }
-import ./monitoring { Monitoring, Span, Time }
+import ./monitoring { Monitoring, Span, Time, is_covered }
 import ./words
 
 const center = Point { x: 470.0, y: 550.0 }
@@ -39,6 +39,11 @@ fn Spiral.radius(self, turns: F64) -> F64 {
 fn polar(turns: F64, radius: F64) -> Point {
   angle = tau * (turns - turns.floor())
   Point { x: center.x + radius * angle.sin(), y: center.y - radius * angle.cos() }
+}
+
+fn Spiral.place(self, time: Time) -> Point {
+  turns = @turns_at(time)
+  polar(turns, @radius(turns))
 }
 
 // A path along the spiral, `outward` of its middle, that begins with `command`.
@@ -77,6 +82,13 @@ pub table Kind | class: Str | meaning: Str {
 
 data Mark { time: Time, kind: Kind }
 
+// True if each repeat is a different one of the dropouts.
+pub spec fn are_among(repeats: [Time], dropouts: [Time]) -> Bool {
+  every i, repeat in repeats {
+    dropouts.has(repeat) and every j in 0..i { repeats[j] != repeat }
+  }
+}
+
 // If a repeat was logged twice, only one of the two is picked out.
 fn marks(dropouts: [Time], monitoring: Monitoring, repeats: [Time]) -> List<Mark> {
   // Each dropout gets one mark, even if another has the same time, and there are no other marks.
@@ -84,13 +96,28 @@ fn marks(dropouts: [Time], monitoring: Monitoring, repeats: [Time]) -> List<Mark
     result.count(mark => mark.time == time) == dropouts.count(dropout => dropout == time)
   }
 
-  // Only a rhythm has repeats to pick out.
+  // The repeats are picked out, and nothing else is.
+  claim if are_among(repeats, dropouts) {
+    result.count(mark => mark.kind == :repeat) == repeats.size
+  }
+
   claim every mark in result {
     if mark.kind == :repeat { repeats.has(mark.time) }
   }
 
+  // The rest show whether anybody was monitoring.
+  claim every mark in result {
+    mark.kind == :repeat or (mark.kind == :other) == is_covered(monitoring.spans, mark.time)
+  }
+
   var marked = List<Mark>(), unpicked = Set.of(repeats)
-  for time in dropouts {
+  spec all = unpicked.size
+  prove if are_among(repeats, dropouts) { all == repeats.size }
+  for at, time in dropouts {
+    invariant marked.map(mark => mark.time) == dropouts[..at]
+    invariant marked.count(mark => mark.kind == :repeat) + unpicked.size == all
+    invariant every left in unpicked { repeats.has(left) and not dropouts[..at].has(left) }
+
     kind: Kind = if unpicked.swap_remove(time) {
       :repeat
     } else if monitoring.reading_at(time) is none {
@@ -142,11 +169,16 @@ fn Spiral.dial(self, is_rhythm: Bool) -> List<Html> {
 
 // There are no `repeats` unless there's a rhythm.
 pub fn Spiral.draw(self, dropouts: [Time], monitoring: Monitoring, repeats: [Time]) -> Html {
+  proved require are_among(repeats, dropouts)
+  claim drawing.dot.calls.size == dropouts.size
+  claim before drawing.dot(at, _, _, _) {
+    any time in dropouts { identical(at, @place(time)) }
+  }
+
   track = drawing.path("monitored", monitoring.spans.map(span => @band(span)).join("\n"))
   size = (48.0 / F64(dropouts.size).sqrt()).clamp(1.1, 5.0)
   dots = marks(dropouts, monitoring, repeats).map(mark => {
-    turns = @turns_at(mark.time)
-    drawing.dot(polar(turns, @radius(turns)), size, mark.kind.class, words.timestamp(mark.time))
+    drawing.dot(@place(mark.time), size, mark.kind.class, words.timestamp(mark.time))
   })
 
   dial = @dial(is_rhythm: not repeats.is_empty())

@@ -15,6 +15,8 @@ pub fn headline(analysis: Analysis) -> Text {
 
 // The evidence for the headline, or against a rhythm.
 pub fn evidence(analysis: Analysis) -> List<Text> {
+  claim if analysis.rhythm() is some(rhythm) { result[0].starts_with("{rhythm.repeats.size} of ") }
+
   (best, settings) = (analysis.best_score(), analysis.settings)
   scored = "The best score, {score.text(best)},"
   shuffled = "{settings.shuffles} shuffled records"
