@@ -80,8 +80,7 @@ fn Settings.bursts(self, dropouts: [Time], monitoring: Monitoring) -> Bursts {
 fn fit_rhythm(bursts: Bursts, rough: Beat, settings: Settings) -> Rhythm {
   claim result.is_from(bursts)
 
-  record = bursts.record()
-  Rhythm.of(record.polish(spacing.true_spacing(record, rough, settings.burst_gap())), bursts)
+  Rhythm.of(spacing.true_spacing(bursts.record(), rough, settings.burst_gap()), bursts)
 }
 
 fn analyze_at_resolution(dropouts: [Time], given: Monitoring, settings: Settings) -> Analysis {

@@ -23,3 +23,25 @@ test "polishing finds the period and the jitter from a rough start" (seed: u8) {
   expect (beat.period - F64(period)).abs() < 100.0
   expect F64(7 * second) < beat.window() < F64(20 * second)
 }
+
+test "a tally agrees with a look through each turn's window" (times: List<u8>, gap: u8, due: i8) {
+  monitoring = monitored([(-20, Int(gap) / 2), (Int(gap), 300)])
+  (period, columns) = (each(8, 24), each(2, 4))
+  seen = times
+    .filter_map(time => Time.of(time))
+    .sorted()
+    .filter(time => { monitoring.reading_at(time) is not none })
+
+  // The windows' edges fall between milliseconds, where rounding can't matter.
+  beat = Beat { anchor: F64(due) - 0.5, period: F64(period), columns }
+  var hits = List<Hit>(), chances = 0
+  for turn in -60..60 {
+    window =
+      List<Time>.filled_by(period / columns, i => due + turn * period - period / columns / 2 + i)
+    if window.any(time => monitoring.reading_at(time) is not none) { chances += 1 }
+    if window.first_where(time => seen.has(time)) is some(time) { hits.push(Hit { turn, time }) }
+  }
+
+  tally = Record { times: seen, monitoring, resolution: 1 }.tally(beat)
+  expect tally.hits == hits and tally.contrast.cells == chances
+}

@@ -4,6 +4,7 @@ import ./bursts { Bursts }
 import ./monitoring { Time }
 import ./polling { Log }
 import ./score { Score }
+import ./spacing { fit_no_multiple }
 
 // Monitoring had `chances` to see a repeat. `repeats` has those that it saw, as they were logged.
 // The summary counts them and the spiral picks them out, so the two can't disagree.
@@ -16,6 +17,7 @@ pub type Rhythm {
   // Each repeat has a turn and a dropout of its own, and it takes three to score.
   claim are_separate(@repeats)
   claim @score == 0 or @repeats.size >= 3
+  claim fit_no_multiple(@repeats)
 
 // True if the rhythm has the score of its own beat, and each repeat is a dropout on that beat.
 pub spec fn Rhythm.is_from(self, bursts: Bursts) -> Bool {
@@ -38,6 +40,7 @@ fn as_logged(hits: [Hit], log: Log) -> List<Hit> {
 }
 
 pub fn Rhythm.of(beat: Beat, bursts: Bursts) -> Rhythm {
+  proved require fit_no_multiple(bursts.record().tally(beat).hits)
   claim result.is_from(bursts)
 
   tally = bursts.record().tally(beat)

@@ -1,23 +1,43 @@
 // Dropouts that line up at one period also line up at its half, and in two lines at its double.
 // This module picks the true spacing among those, even if it lies outside the searched range.
-import ./beat { Beat, Record, fewest_columns }
+import ./beat { Beat, Hit, Record, fewest_columns }
 import ./score { Contrast, min_repeats }
 
-// The fraction of the period that scores best, which is the whole unless repeats also fall between
-// the beats. Periods below two ticks, or clearly below `shortest`, aren't tried.
-fn best_fraction(record: Record, beat: Beat, shortest: Int) -> Beat {
-  var choices: List<Beat> = [beat]
-  for parts in 2..=beat.columns {
-    period = beat.period / F64(parts)
-    ticks = record.ticks_in(period)
-    if ticks < 2 or period < 0.99 * F64(shortest) { break }
+// Periods below two ticks, or clearly below `shortest`, aren't tried.
+fn is_too_short(record: Record, period: F64, shortest: Int) -> Bool {
+  record.ticks_in(period) < 2 or period < 0.99 * F64(shortest)
+}
 
-    // The beat's own repeats may all be logged early or late in their ticks, unlike the others.
-    columns = max(beat.columns / parts, min(ticks, fewest_columns))
-    choices.push(record.refit(Beat { ..beat, period, columns }))
+fn fraction(record: Record, beat: Beat, parts: Int) -> Beat {
+  period = beat.period / F64(parts)
+
+  // The beat's own repeats may all be logged early or late in their ticks, unlike the others.
+  columns = max(beat.columns / parts, min(record.ticks_in(period), fewest_columns))
+  record.refit(Beat { ..beat, period, columns })
+}
+
+// The fraction of the period that scores best, which is the whole unless repeats also fall between
+// the beats.
+fn best_fraction(record: Record, beat: Beat, shortest: Int) -> Beat {
+  claim record.score(result) >= record.score(beat)
+  claim every parts in 2..=beat.columns {
+    if every fewer in 2..=parts { not is_too_short(record, beat.period / F64(fewer), shortest) } {
+      record.score(result) >= record.score(fraction(record, beat, parts))
+    }
   }
 
-  choices.max_by(choice => record.score(choice)) else panic("there's a choice")
+  var best = beat, to_beat = record.score(beat)
+  for parts in 2..beat.columns + 1 {
+    invariant to_beat == record.score(best) and to_beat >= record.score(beat)
+    invariant every done in 2..parts { to_beat >= record.score(fraction(record, beat, done)) }
+
+    if is_too_short(record, beat.period / F64(parts), shortest) { break }
+    choice = fraction(record, beat, parts)
+    score = record.score(choice)
+    if score > to_beat { (best, to_beat) = (choice, score) }
+  }
+
+  best
 }
 
 // The beat that keeps one turn in every `step`, starting from `turn`.
@@ -92,16 +112,37 @@ fn longest_step(turns: [Int]) -> Int {
   longest
 }
 
+// True if no multiple of the period would pass through all of these hits.
+pub spec fn fit_no_multiple(hits: [Hit]) -> Bool {
+  hits.size < 2 or every step: Int {
+    if step > 1 {
+      any hit in hits { (hit.turn - hits[0].turn) % step != 0 }
+    }
+  }
+}
+
 // If the hits only ever fall on every nth turn, the longer period explains the very same dropouts.
 // That's the spacing that was seen, even if the turns between were never monitored.
 fn skip_empty_turns(record: Record, beat: Beat) -> Beat {
-  turns = record.tally(beat).turns()
-  step = longest_step(turns)
-  if step > 1 { every_nth(beat, step, turns[0]) } else { beat }
+  claim fit_no_multiple(record.tally(result).hits)
+
+  // It only goes around again if rounding moves a hit across the edge of a window.
+  var spaced = beat
+  loop {
+    turns = record.tally(spaced).turns()
+    step = longest_step(turns)
+    if step <= 1 { return spaced }
+    spaced = every_nth(spaced, step, turns[0])
+  }
 }
 
 // Fractions come first, so that the multiples are judged on every repeat that there is.
 pub fn true_spacing(record: Record, beat: Beat, shortest: Int) -> Beat {
+  claim fit_no_multiple(record.tally(result).hits)
+
   finest = record.polish(best_fraction(record, beat, shortest))
-  skip_empty_turns(record, record.polish(best_multiple(record, finest)))
+  spaced = skip_empty_turns(record, record.polish(best_multiple(record, finest)))
+
+  // Polishing may narrow the window, and lose the only hits that ruled out a multiple.
+  skip_empty_turns(record, record.polish(spaced))
 }
