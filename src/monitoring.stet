@@ -1,4 +1,5 @@
 // When monitoring was running.
+part proofs/monitoring
 
 // Milliseconds since 1970, in the years 0 to 9999.
 pub type Time = Int where -62_167_219_200_000 <= it <= 253_402_300_799_999

@@ -1,5 +1,7 @@
 // A monitor that polls only sees a dropout at one of its *ticks*, and stamps it a little late.
-import ./monitoring { Monitoring, Span, Time, is_covered }
+part proofs/polling
+
+import ./monitoring { Monitoring, Span, Time, is_covered, total_counts_moments }
 import ./score { Contrast }
 
 const minute = 60_000
@@ -38,9 +40,15 @@ fn Ticks.monitored(self, monitoring: Monitoring, head: Int = 0, tail: Int = 0) -
   }))
 }
 
-// How many of the numbered ticks have a dropout.
-fn Ticks.hits(self, dropouts: [Time], numbers: Monitoring) -> Int {
-  Set.of(dropouts.map(time => @number(time))).count(tick => numbers.reading_at(tick) is not none)
+// Those of the numbered ticks that have a dropout.
+fn Ticks.hits(self, dropouts: [Time], numbers: Monitoring) -> Set<Int> {
+  claim every n: Int {
+    result.has(n)
+      == (is_covered(numbers.spans, n)
+        and any time in dropouts { (time - @first).floor_div(@step) == n })
+  }
+
+  Set.of(dropouts.map(time => @number(time)).filter(tick => numbers.reading_at(tick) is not none))
 }
 
 spec fn are_in_five_seconds(dropouts: [Time], step: Int, start: Int) -> Bool {
@@ -49,6 +57,72 @@ spec fn are_in_five_seconds(dropouts: [Time], step: Int, start: Int) -> Bool {
 
 spec fn are_close(dropouts: [Time], step: Int) -> Bool {
   every a in dropouts, b in dropouts { (a - b + 5000).floor_mod(step) <= 10_000 }
+}
+
+spec fn divides_all(dropouts: [Time], step: Int) -> Bool {
+  step > 0 and 60_000 % step == 0 and every time in dropouts { (time - dropouts[0]) % step == 0 }
+}
+
+// Each dropout is from 0 to `spread` after a five-minute tick, and no narrower slot would do.
+spec fn is_slot(dropouts: [Time], start: Int, spread: Int) -> Bool {
+  0 <= start < 300_000
+    and 0 <= spread <= 5000
+    and every time in dropouts { (time - start).floor_mod(300_000) <= spread }
+    and any time in dropouts { (time - start).floor_mod(300_000) == 0 }
+    and any time in dropouts { (time - start).floor_mod(300_000) == spread }
+}
+
+spec fn is_watched(spans: [Span], from: Int, spread: Int) -> Bool {
+  any span in spans { span.first <= from + spread and from <= span.last }
+}
+
+spec fn has_dropout(dropouts: [Time], from: Int, spread: Int) -> Bool {
+  any time in dropouts { from <= time <= from + spread }
+}
+
+// The numbers of all the five-minute ticks that the spans could touch, and a few more.
+spec fn ticks_around(spans: [Span]) -> [Int] {
+  if spans.is_empty() { return [] }
+  range_list(
+    spans[0].first.floor_div(300_000) - 2,
+    spans[spans.size - 1].last.floor_div(300_000) + 1,
+  )
+}
+
+spec fn is_under_a_quarter(dropouts: [Time], spans: [Span], start: Int, spread: Int) -> Bool {
+  watched = ticks_around(spans).count(n => is_watched(spans, start + n * 300_000, spread))
+  hit = ticks_around(spans).count(n => {
+    is_watched(spans, start + n * 300_000, spread)
+      and has_dropout(dropouts, start + n * 300_000, spread)
+  })
+
+  4 * hit < watched
+}
+
+// The five-minute ticks that hold every dropout, if there are such.
+fn five_minute_ticks(dropouts: [Time]) -> Ticks? {
+  claim if result is some(ticks) {
+    ticks.step == 300_000 and is_slot(dropouts, ticks.first, ticks.spread)
+  }
+
+  claim every start: Int, spread: Int {
+    if is_slot(dropouts, start, spread) {
+      result is some(ticks) and ticks.first == start and ticks.spread == spread
+    }
+  }
+
+  Ticks.of(dropouts, five_minutes, usual_spread)
+}
+
+// True if fewer than a quarter of the monitored ticks have a dropout.
+fn Ticks.are_seldom_hit(self, dropouts: [Time], monitoring: Monitoring) -> Bool {
+  proved require @step == 300_000 and is_slot(dropouts, @first, @spread)
+  claim result == is_under_a_quarter(dropouts, monitoring.spans, @first, @spread)
+
+  numbers = @monitored(monitoring) else return false
+  hits = @hits(dropouts, numbers)
+  proof counts_decide_the_quarter(dropouts, monitoring, @first, @spread, numbers, hits.keys())
+  4 * hits.size < numbers.total
 }
 
 // The step that the times seem to be good to. A longer common step may well be the rhythm itself,
@@ -63,17 +137,32 @@ pub fn apparent_resolution(dropouts: [Time], monitoring: Monitoring) -> Int {
   claim if result == 60_000 { are_close(dropouts, 60_000) }
   claim if result > 60_000 { are_close(dropouts, 300_000) }
 
-  if Ticks.of(dropouts, five_minutes, usual_spread) is some(ticks) {
-    if ticks.monitored(monitoring) is some(numbers) {
-      if 4 * ticks.hits(dropouts, numbers) < numbers.total { return five_minutes }
+  // On such ticks, it's five minutes exactly when under a quarter of those monitored have a
+  // dropout.
+  claim every start: Int, spread: Int {
+    if is_slot(dropouts, start, spread) {
+      (result == 300_000) == is_under_a_quarter(dropouts, monitoring.spans, start, spread)
     }
+  }
+
+  // Otherwise it's the longest step that divides a minute and every gap.
+  claim if result < 60_000 { divides_all(dropouts, result) }
+  claim every other in 1..=60_000 {
+    if divides_all(dropouts, other) { other <= result }
+  }
+
+  if five_minute_ticks(dropouts) is some(ticks) and ticks.are_seldom_hit(dropouts, monitoring) {
+    return five_minutes
   }
 
   if Ticks.of(dropouts, minute, usual_spread) is not none { return minute }
   var step = minute
   for at, time in dropouts {
     invariant 0 < step <= minute
-    invariant step < minute or dropouts[..at].all(earlier => (earlier - dropouts[0]) % minute == 0)
+    invariant divides_all(dropouts[..at], step)
+    invariant every other in 1..=60_000 {
+      if divides_all(dropouts, other) { step % other == 0 }
+    }
 
     step = step.gcd(time - dropouts[0])
   }
@@ -83,7 +172,7 @@ pub fn apparent_resolution(dropouts: [Time], monitoring: Monitoring) -> Int {
 
 // True if the times may be five-minute polls after all, though too many for `apparent_resolution`.
 pub fn may_be_busy_polls(dropouts: [Time], resolution: Int) -> Bool {
-  resolution == minute and Ticks.of(dropouts, five_minutes, usual_spread) is not none
+  resolution == minute and five_minute_ticks(dropouts) is not none
 }
 
 // Luck leaves a shortfall with a higher score than this about one time in 40.
@@ -98,11 +187,11 @@ fn Ticks.checked(self, dropouts: [Time], monitoring: Monitoring) -> Monitoring? 
   for is_start in [true, false] {
     (from, to) = if is_start { (edge, 0) } else { (head, edge) }
     inner = @monitored(monitoring, from, to) else continue
-    hits = @hits(dropouts, inner)
+    hits = @hits(dropouts, inner).size
     contrast = Contrast {
       hits,
       cells: inner.total,
-      other_hits: @hits(dropouts, numbers) - hits,
+      other_hits: @hits(dropouts, numbers).size - hits,
       other_cells: F64(numbers.total - inner.total),
     }
 
