@@ -181,7 +181,8 @@ fn fraction_behind_polls(
   if timer.beat.period < 0.75 * fit.beat.period { timer } else { none }
 }
 
-pub fn analyze(dropouts: [Time], monitoring: Monitoring, settings: Settings) -> Analysis {
+pub fn analyze(dropouts: [Time], monitoring: Monitoring, settings: Settings) -> Analysis
+    uses nothing {
   claim result.settings == settings
 
   // However the period was come by, it's judged by its own score on these dropouts.

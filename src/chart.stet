@@ -68,7 +68,7 @@ fn legend(analysis: Analysis, has_strays: Bool) -> List<Html> {
   parts
 }
 
-pub fn svg(dropouts: [Time], monitoring: Monitoring, analysis: Analysis) -> Text {
+pub fn svg(dropouts: [Time], monitoring: Monitoring, analysis: Analysis) -> Text uses nothing {
   proved require if analysis.fit is some(fit) {
     every repeat in fit.repeats { dropouts.has(repeat.time) }
   }

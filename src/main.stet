@@ -92,6 +92,21 @@ fn check_not_input(out: Path, input_file: Path) {
 }
 
 fn run(options: Options) {
+  // The chart and the summary are of the dropouts that were read, and of the same analysis.
+  claim before analysis.analyze(searched, _, _) {
+    any input.dropouts(_) returned given { searched == given }
+  }
+
+  claim before chart.svg(drawn, _, shown) {
+    any analysis.analyze(searched, _, _) returned found {
+      drawn == searched and identical(shown, found)
+    }
+  }
+
+  claim before summary.text(_, _, told) {
+    any chart.svg(_, _, shown) returned _ { identical(told, shown) }
+  }
+
   if options.out is some(out) {
     check_not_input(out.path(), options.dropouts.path())
     check_not_input(out.path(), options.spans.path())

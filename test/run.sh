@@ -38,3 +38,22 @@ expect_text err 'no such file or folder'
 
 expect_exit 0 "$PROGRAM" --help
 expect_text out usage
+
+# The chart doesn't replace an input that goes by another name.
+ln -s dropouts alias
+ln spans twin
+for name in alias twin; do
+  expect_exit 2 "$PROGRAM" dropouts spans -o "$name"
+  expect_text err '--out is an input'
+done
+
+# The chart is the same on one core as on all of them.
+awk 'BEGIN { for (t = 500; t < 86400; t += 1900) print t "\n" int(rand() * 86400) }' > day
+printf '0,40000\n50000,86400\n' > day-spans
+expect_exit 0 "$PROGRAM" day day-spans -o day.svg
+expect_text err 'Dropouts repeat every 31m 40s.'
+if command -v taskset > /dev/null; then
+  core=$(taskset -cp $$ | sed 's/.*[ ,-]//')
+  expect_exit 0 taskset -c "$core" "$PROGRAM" day day-spans
+  cmp out day.svg
+fi
