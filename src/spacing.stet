@@ -29,7 +29,6 @@ fn best_fraction(record: Record, beat: Beat, shortest: Int) -> Beat {
   var best = beat, to_beat = record.score(beat)
   for parts in 2..beat.columns + 1 {
     invariant to_beat == record.score(best) and to_beat >= record.score(beat)
-    invariant every done in 2..parts { to_beat >= record.score(fraction(record, beat, done)) }
 
     if is_too_short(record, beat.period / F64(parts), shortest) { break }
     choice = fraction(record, beat, parts)

@@ -22,8 +22,6 @@ proof fn reading_counts_moments(monitoring: Monitoring, from: Int, index: Int) {
   if index > 0 {
     reading_counts_moments(monitoring, from, index - 1)
     count_through_span(spans, from, index - 1, spans[index].first)
-  } else {
-    count_range(range_list(from, spans[0].first), time => is_covered(spans, time))
   }
 }
 
@@ -41,10 +39,6 @@ proof fn count_through_span(spans: [Span], from: Int, index: Int, to: Int) {
       - spans[index].first
 
   (first, end) = (spans[index].first, spans[index].last + 1)
-  range_list_join(from, end, to)
   range_list_join(from, first, end)
-  count_join(range_list(from, end), range_list(end, to), time => is_covered(spans, time))
-  count_join(range_list(from, first), range_list(first, end), time => is_covered(spans, time))
   count_range(range_list(end, to), time => is_covered(spans, time))
-  filter_all(range_list(first, end), time => is_covered(spans, time))
 }

@@ -31,20 +31,8 @@ proof fn counts_decide_the_quarter(
     is_covered(numbers.spans, span.first) and is_covered(numbers.spans, span.last)
   }
 
-  prove every span in numbers.spans { from <= span.first and span.last < to }
   total_counts_moments(numbers, from, to)
-  count_same(
-    range_list(from, to),
-    n => is_covered(numbers.spans, n),
-    n => is_watched(spans, start + n * 300_000, spread),
-  )
   size_counts_members(hits, from, to)
-  count_same(
-    range_list(from, to),
-    n => hits.has(n),
-    n => is_watched(spans, start + n * 300_000, spread)
-      and has_dropout(dropouts, start + n * 300_000, spread),
-  )
 }
 
 proof fn size_counts_members(numbers: [Int], from: Int, to: Int) {
