@@ -128,6 +128,8 @@ fn Ticks.are_seldom_hit(self, dropouts: [Time], monitoring: Monitoring) -> Bool 
 // The step that the times seem to be good to. A longer common step may well be the rhythm itself,
 // and so may five minutes, if many of those ticks have a dropout.
 pub fn apparent_resolution(dropouts: [Time], monitoring: Monitoring) -> Int {
+  claim if dropouts.is_empty() { result == 60_000 }
+
   // Polling on the minute is never taken for exact times, wherever in the minute it falls.
   claim every start: Int {
     if are_in_five_seconds(dropouts, 60_000, start) { result == 60_000 or result == 300_000 }

@@ -170,6 +170,11 @@ fn Spiral.dial(self, is_rhythm: Bool) -> List<Html> {
 // There are no `repeats` unless there's a rhythm.
 pub fn Spiral.draw(self, dropouts: [Time], monitoring: Monitoring, repeats: [Time]) -> Html {
   proved require are_among(repeats, dropouts)
+  claim marks.calls.size == 1
+  claim before marks(marked, track, picked) {
+    marked == dropouts and track.spans == monitoring.spans and picked == repeats
+  }
+
   claim drawing.dot.calls.size == dropouts.size
   claim before drawing.dot(at, _, _, _) {
     any time in dropouts { identical(at, @place(time)) }

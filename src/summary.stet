@@ -8,6 +8,7 @@ pub const no_rhythm = "No rhythm found"
 
 pub fn headline(analysis: Analysis) -> Text {
   claim (result == no_rhythm) == (analysis.rhythm() is none)
+  claim if analysis.rhythm() is some(rhythm) { result.ends_with(words.period(rhythm.beat.period)) }
 
   rhythm = analysis.rhythm() else return no_rhythm
   "Dropouts repeat every " + words.period(rhythm.beat.period)
