@@ -1,6 +1,9 @@
 # Notes
 
 ## Open questions
+- **Should a narrow win be announced if its fitted period scores below a shuffle?** Rule 3 is taken
+  to say no. That costs a few true but weak timers, such as three or four repeats, or two branches
+  that only win together.
 - **Should a busy five-minute log pass for a 5m rhythm?** If random dropouts fill a quarter of its
   ticks or more, the rule for polling makes that a 5m timer, against rule 6. The times can't tell
   the two apart, so the rule for polling stands, and `--resolution 5m` gives the other answer.
@@ -19,7 +22,7 @@
 6. My monitor's polling, every minute or every five, passes for a rhythm no more often than a random
    record does.
 7. The same files and seed give the same chart.
-8. The summary counts as many repeats as there are red dots.
+8. The summary counts as many repeats as there are red dots, and a rhythm has at least three.
 
 ## Other rules
 - A shuffle scatters the bursts of dropouts at random over the monitored time.

@@ -51,7 +51,8 @@ The times alone can't always tell a monitor's clock from a timer, so the rule ha
 - Other polling intervals, or later stamps, need `--resolution`.
 - A 5m timer that seldom drops the link is taken for polling. `--resolution 1m` shows it.
 - Random dropouts at a quarter or more of the five-minute checks are taken for a 5m timer, unless
-  you give `--resolution 5m`.
+  you give `--resolution 5m`. So is a longer timer that fills that many, if it's too weak to stand
+  out, as when it often misses in a record of a few hours.
 - A timer of a few ticks needs more repeats to stand out, above all if it often misses. One that's
   below `--shortest` is only found through its multiples, so lower that if you suspect one.
 
@@ -72,23 +73,39 @@ Only the strongest rhythm is reported, and it has to keep its phase, which a tim
 partway through the record doesn't.
 
 ## What's proved
-- A rhythm is announced exactly when the best trial period and the fitted one both score above
-  every shuffle. Working out the scores is only tested.
-- The spiral's list of marks has one for each dropout, and no others. None is marked as a repeat
-  unless there's a rhythm. Placing them and writing the SVG is only tested.
-- Joining the spans neither adds nor loses a monitored moment. Painting them is only tested.
-- A shuffle has as many times as were asked for, all within the spans that are searched. Fitting
-  those spans to a monitor's ticks is only tested.
-- Dropouts within the same five seconds of the minute are detected as good to 1m or 5m, and no
-  others are. It's never 5m unless they're within five seconds of every five minutes. The count of
-  a quarter is only tested.
-- The step that's used to skip empty turns is the longest that reaches every hit. The rest of
-  choosing the true spacing is only tested.
+The proofs are about runs that finish. They don't rule out a crash, and they take the arithmetic of
+scores, windows and positions as it's written, so that's only tested.
+
+- **Beating the shuffles.** A rhythm is announced exactly when the best trial period and the fitted
+  one both score above every shuffle, and there are as many shuffles as were asked for. The fitted
+  score is that of the very period that's announced, and it's compared on every run. A period from
+  the second search of a busy five-minute log beats as many shuffles of those ticks too. That the
+  shuffles get the same search as the record is only tested.
+- **Three repeats.** A rhythm has at least three, on different turns. Each is a different monitored
+  dropout, whose logged time or tick is within its turn's window. That no repeat is overlooked is
+  only tested, and so is the count of monitored turns.
+- **The true spacing.** No multiple of the announced period passes through all of its repeats. On
+  the way there, no fraction that's tried scores better than the one that's taken. That the outcome
+  is a planted timer's own period, and not a multiple of it, is only tested.
+- **The dots.** The spiral draws as many dots as there are dropouts, each at the place of one of
+  them, from a list that has one mark for each. That list picks out as many repeats as the summary
+  counts, and none without a rhythm. The others are marked by whether they were monitored. Reading
+  the files, and turning a mark into SVG, is only tested.
+- **The spans.** Joining them neither adds nor loses a monitored moment. Painting them is only
+  tested.
+- **The shuffles.** Each has as many times as were asked for, all within the spans that are
+  searched. Fitting those spans to a monitor's ticks is only tested.
+- **The resolution.** Detecting it follows all three rules under "Monitors that poll", with the
+  count of a quarter. That `--resolution` overrides it is only tested.
+
+The compiler also checks that the search and the drawing use no clock, file or unseeded randomness.
 
 ## What's only tested
 - A planted timer is found among noise, and its multiples and fractions lead back to it.
 - Office hours, flapping, bad days and times in whole minutes seldom pass for a rhythm.
 - Polling seldom passes for a rhythm, even with late stamps or short spans, and a polled timer gets
   its true spacing down to two ticks.
-- The dots and the blank stretches are in the right places, as read back from the SVG.
-- The same seed gives the same chart.
+- The dots, their colors and the blank stretches are right, as read back from the SVG of 67 records.
+  Those have many kinds of span and logger, with and without a rhythm.
+- The same seed gives the same chart, on one core or several.
+- The chart never replaces an input, even through a link.
