@@ -1,4 +1,4 @@
-import ./samples { monitored }
+import ./samples { day, monitored }
 
 const hundred = Beat { anchor: 0.0, period: 100.0, columns: 10 }
 
@@ -27,4 +27,16 @@ test "each dropout has one dot, inside the rim" (dropouts: List<Time>) {
   for time in dropouts {
     expect inner_radius <= spiral.radius(spiral.turns_at(time)) <= outer_radius + 0.01
   }
+}
+
+fn Spiral.distance(self, time: Time) -> F64 {
+  at = @place(time)
+  (at.x - center.x).hypot(at.y - center.y)
+}
+
+test "a dropout that's stamped 1970 leaves room to see a week in 2026" {
+  start = 1_772_409_600_000
+  monitoring = monitored([(start, start + 2 * day), (start + 4 * day, start + 7 * day)])
+  spiral = Spiral.new(Beat { ..hundred, period: 19_000_000.0 }, [0], monitoring)
+  expect spiral.distance(start + 4 * day) - spiral.distance(start + 2 * day) > 40.0
 }
