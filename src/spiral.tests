@@ -40,3 +40,19 @@ test "a dropout that's stamped 1970 leaves room to see a week in 2026" {
   spiral = Spiral.new(Beat { ..hundred, period: 19_000_000.0 }, [0], monitoring)
   expect spiral.distance(start + 4 * day) - spiral.distance(start + 2 * day) > 40.0
 }
+
+test "wherever the dropouts are, the spans get half of the spiral, and time runs outward" (
+  dropouts: List<Time>,
+  start: i32,
+  length: u32,
+) {
+  (first, last) = (Int(start), Int(start) + 2000 + length)
+  spiral = Spiral.new(hundred, dropouts, monitored([(first, last)]))
+  expect spiral.distance(last) - spiral.distance(first) > 0.499 * (outer_radius - inner_radius)
+
+  distances = (dropouts + [first, last]).sorted().map(time => spiral.distance(time))
+  for at, distance in distances {
+    inside = if at == 0 { inner_radius } else { distances[at - 1] }
+    expect inside - 0.001 <= distance <= outer_radius + 0.001
+  }
+}
