@@ -27,6 +27,9 @@
 ## Other rules
 - A shuffle scatters the bursts of dropouts at random over the monitored time.
 - A dropout outside every monitored span is drawn, but it isn't scored, and the summary counts it.
+- The time before the first span gets at most half as much room as the spans with their gaps, and so
+  does the time after the last. If it needs more, its far end is squeezed, and the legend says so.
+  A dot there keeps its angle and its order.
 - Two branches with the same timer each draw a line. The timer's period is reported, and only the
   fuller line is picked out. If they're about half a period apart, the half is reported.
 - Every dropout counts when polling is detected, even one outside the spans. A five-minute tick is

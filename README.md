@@ -105,7 +105,7 @@ The compiler also checks that the search and the drawing use no clock, file or u
 - Office hours, flapping, bad days and times in whole minutes seldom pass for a rhythm.
 - Polling seldom passes for a rhythm, even with late stamps or short spans, and a polled timer gets
   its true spacing down to two ticks.
-- The dots, their colors and the blank stretches are right, as read back from the SVG of 67 records.
+- The dots, their colors and the blank stretches are right, as read back from the SVG of 68 records.
   Those have many kinds of span and logger, with and without a rhythm.
 - The same seed gives the same chart, on one core or several.
 - The chart never replaces an input, even through a link.

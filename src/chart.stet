@@ -29,7 +29,7 @@ fn paragraph(top: Point, class: Str, lines: [Text]) -> List<Html> {
 }
 
 // Explains the band, and the kinds of dot that the spiral has.
-fn legend(analysis: Analysis, has_strays: Bool) -> List<Html> {
+fn legend(analysis: Analysis, spiral: Spiral, has_strays: Bool) -> List<Html> {
   (x, y) = (980.0, 706.0)
   heading = if analysis.rhythm() is not none {
     "The spiral is wound at the rhythm's period"
@@ -39,12 +39,13 @@ fn legend(analysis: Analysis, has_strays: Bool) -> List<Html> {
     "No trial period scored, so the spiral is wound at an arbitrary one"
   }
 
+  scale = if spiral.is_to_scale() { "" } else { " Long before or after monitoring, it's squeezed." }
   var parts: List<Html> = [
     drawing.label(Point { x, y }, "heading", heading),
     drawing.label(
       Point { x, y: y + 24.0 },
       "note",
-      "Time runs clockwise, from the middle outward.",
+      "Time runs clockwise, from the middle outward.{scale}",
     ),
     drawing.path("monitored", "M{x} {y + 42.0}h18v12h-18Z"),
     drawing.label(
@@ -94,7 +95,7 @@ pub fn svg(dropouts: [Time], monitoring: Monitoring, analysis: Analysis) -> Text
     {paragraph(Point { x: 40.0, y: 86.0 }, "evidence", summary.evidence(analysis))}
     {spiral.draw(dropouts, monitoring, repeats)}
     {score_plot.draw(analysis)}
-    {legend(analysis, has_strays)}
+    {legend(analysis, spiral, has_strays)}
     {paragraph(Point { x: 980.0, y: 880.0 }, "note", method)}
     </svg>
 

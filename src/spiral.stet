@@ -13,16 +13,42 @@ const outer_radius = 362.0
 // Turns that are closer than this are drawn touching, since a seam between them would only shimmer.
 const finest_pitch = 4.0
 
-// `shown` covers all that's drawn. The beat points straight up.
-pub type Spiral { beat: Beat, shown: Span }
+// The beat points straight up. `logged` covers the spans and every dropout, but there's only room
+// for `shown` between the middle and the rim. So what lies outside `near` may be squeezed.
+pub type Spiral { beat: Beat, near: Span, shown: Span, logged: Span }
+
+fn widen(span: Span, margin: Int, limit: Span) -> Span {
+  Span { first: max(span.first - margin, limit.first), last: min(span.last + margin, limit.last) }
+}
 
 pub fn Spiral.new(beat: Beat, dropouts: [Time], monitoring: Monitoring) -> Spiral {
-  var shown = monitoring.extent()
+  extent = monitoring.extent()
+  var logged = extent
   for time in dropouts {
-    shown = Span { first: min(shown.first, time), last: max(shown.last, time) }
+    logged = Span { first: min(logged.first, time), last: max(logged.last, time) }
   }
 
-  Spiral { beat, shown }
+  // A quarter of the record is half of the longest turn, so no squeezed dot lands on the band.
+  near = widen(extent, extent.length() / 4, logged)
+  shown = widen(extent, extent.length() / 2, logged)
+  Spiral { beat, near, shown, logged }
+}
+
+pub fn Spiral.is_to_scale(self) -> Bool { @shown == @logged }
+
+// Maps what was logged onto what's shown.
+fn Spiral.squeeze(self, time: Time) -> Int {
+  edge = time.clamp(@near.first, @near.last)
+  if time == edge { return time }
+  (shown, logged) = if time < edge {
+    (@shown.first, @logged.first)
+  } else {
+    (@shown.last, @logged.last)
+  }
+
+  beyond =
+    (time - edge).mul_div(shown - edge, logged - edge, :half_even) else panic("the time was logged")
+  edge + beyond
 }
 
 fn Spiral.turns_at(self, time: Int) -> F64 { (F64(time) - @beat.anchor) / @beat.period }
@@ -42,8 +68,7 @@ fn polar(turns: F64, radius: F64) -> Point {
 }
 
 fn Spiral.place(self, time: Time) -> Point {
-  turns = @turns_at(time)
-  polar(turns, @radius(turns))
+  polar(@turns_at(time), @radius(@turns_at(@squeeze(time))))
 }
 
 // A path along the spiral, `outward` of its middle, that begins with `command`.

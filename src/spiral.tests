@@ -25,7 +25,9 @@ test "each dropout has one dot, inside the rim" (dropouts: List<Time>) {
   expect spiral.draw(dropouts, monitoring, dropouts.first_items(1)).text().count("<circle")
     == dropouts.size
   for time in dropouts {
-    expect inner_radius <= spiral.radius(spiral.turns_at(time)) <= outer_radius + 0.01
+    expect inner_radius
+      <= spiral.radius(spiral.turns_at(spiral.squeeze(time)))
+      <= outer_radius + 0.01
   }
 }
 

@@ -121,6 +121,26 @@ def winding_of(picture, dots):
     return period, first - turn_of(start) * period
 
 
+# The radius of each time, and whether any is squeezed. The time before monitoring starts gets at
+# most half as much room as the spans do, and so does the time after it ends. The nearer half of
+# that room is to scale.
+def scale_of(first, start, end, last):
+    quarter = (end - start) / 4
+    start, end = max(start - quarter, first), min(end + quarter, last)
+    before, after = min(start - first, quarter), min(last - end, quarter)
+
+    def radius(time):
+        if time < start:
+            along = before * (time - first) / (start - first)
+        elif time > end:
+            along = before + end - start + after * (time - end) / (last - end)
+        else:
+            along = before + time - start
+        return INNER + (OUTER - INNER) * along / (before + end - start + after)
+
+    return radius, before < start - first or after < last - end
+
+
 # Checks the chart of any record, whatever was found in it. Returns whether it has a rhythm.
 def read_back(dropouts, spans, winding=None):
     picture = draw(dropouts, spans)
@@ -131,7 +151,8 @@ def read_back(dropouts, spans, winding=None):
     ends = [time for span in spans for time in span]
     first, last = min(dropouts + ends), max(dropouts + ends)
     is_monitored = lambda time: any(start <= time <= end for start, end in spans)
-    radius = lambda time: INNER + (OUTER - INNER) * (time - first) / (last - first)
+    radius, is_squeezed = scale_of(first, min(ends), max(ends), last)
+    assert any("squeezed" in text for text in picture.itertext()) == is_squeezed
     angle = lambda time: math.tau * (time - top) / period
     place = lambda time: complex(*CENTER) + cmath.rect(radius(time), angle(time)) / 1j
     for time, point, kind in dots:
@@ -142,7 +163,8 @@ def read_back(dropouts, spans, winding=None):
     blur = 0.2 / (math.tau * INNER) * period
     rng, band = random.Random(1), band_of(picture)
     near_ends = [time + side * 2 * blur for time in ends for side in (-1, 1)]
-    for time in near_ends + [rng.uniform(first, last) for _ in range(400)]:
+    anywhere = [rng.uniform(first, last) for _ in range(400)]
+    for time in near_ends + anywhere + [rng.uniform(min(ends), max(ends)) for _ in range(100)]:
         if first <= time <= last and all(abs(time - end) > blur for end in ends):
             assert is_painted(place(time), band) == is_monitored(time), time
 
@@ -193,7 +215,7 @@ def random_record(rng):
 
 
 # Too few dropouts to score are wound at an eighth of the record, from its start.
-for few in [[], [DAY], [5000, 5000], [-DAY, 9 * DAY]]:
+for few in [[], [DAY], [5000, 5000], [-DAY, 9 * DAY], [700 - 20_000 * DAY, 5000]]:
     assert not read_back(few, [(0, DAY), (3 * DAY, 4 * DAY)], winding=(DAY / 2, 0))
 
 rhythms = 0
