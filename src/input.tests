@@ -15,3 +15,25 @@ test "any text is either read or refused" (text: Text) {
   _ = dropouts(text) catch BadLine(_) { [] }
   _ = spans(text) catch BadLine(_) { [] }
 }
+
+table Ending | text: Str {
+  lf         | "\n"
+  cr_lf      | "\r\n"
+  cr         | "\r"
+}
+
+test "every line is read and numbered, however it ends" (lines: List<(u8?, Bool, Ending)>) {
+  var text = "", times = List<Time>()
+  for (second, has_comment, ending) in lines {
+    if second is some(value) {
+      text.add("{value}")
+      times.push(1000 * Int(value))
+    }
+
+    text.add(if has_comment { "# note" } else { " " })
+    text.add(ending.text)
+  }
+
+  expect dropouts(text) == times
+  expect dropouts(text + "noon") fails BadLine { number: lines.size + 1, problem: :bad_time }
+}
