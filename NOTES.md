@@ -42,6 +42,7 @@
   quarter of the ticks, unless it's too weak to displace the 5m rhythm of the first open question.
   If it takes a second search, it has to beat `--shuffles` shuffles in each. The summary and the
   plot show the first, with times that are good to 1m.
+- A line ends with LF, CR LF or CR.
 - Times are kept to the millisecond. A span includes both of its ends.
 - A rhythm needs at least three repeats, so `--longest` is cut to half the record, and a record
   that's too short for `--shortest` is refused.

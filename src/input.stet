@@ -31,9 +31,10 @@ fn parse_span(line: Str) -> Span {
   Span { first, last }
 }
 
-fn parse_lines<T>(text: Str, parse: fn(Str) -> T fails Problem) -> List<T> {
+fn parse_lines<T: Owned>(text: Str, parse: fn(Str) -> T fails Problem) -> List<T> {
   var items = List<T>()
-  for index, line in text.trim_prefix("\u{feff}").lines() {
+  with_lf = text.replace("\r\n", "\n").replace("\r", "\n")
+  for index, line in with_lf.lines() {
     content = line.cut('#').0.trim()
     if content.is_empty() { continue }
     item = parse(content) catch problem { fail BadLine { number: index + 1, problem } }
