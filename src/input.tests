@@ -2,6 +2,7 @@ expect dropouts("1970-01-01T01:00:02+01:00\r\n\n# note\n 7.25 # again\n7.25") ==
 expect dropouts("\u{feff}-1\n") == [-1000]
 expect dropouts("").is_empty()
 expect dropouts("# log\r1772409700\r1772409800\r") == [1_772_409_700_000, 1_772_409_800_000]
+expect dropouts("1772409700.123456") == [1_772_409_700_123]
 expect dropouts("1\n\nnoon") fails BadLine { number: 3, problem: :bad_time }
 expect dropouts("1772442900000") fails BadLine { number: 1, problem: :bad_time }
 expect dropouts("2026-03-02T09:15:00") fails BadLine { number: 1, problem: :bad_time }
