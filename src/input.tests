@@ -38,3 +38,13 @@ test "every line is read and numbered, however it ends" (lines: List<(u8?, Bool,
   expect dropouts(text) == times
   expect dropouts(text + "noon") fails BadLine { number: lines.size + 1, problem: :bad_time }
 }
+
+test "a time is the same in Unix seconds and as a date, with any decimals" (
+  second: u32,
+  nanos: u32,
+) {
+  decimals = (Int(nanos) % 1_000_000_000).zero_pad(9)
+  fraction = decimals[..each(1..=9)]
+  date = "{time.Timestamp.of(Moment.from_seconds(second))}".replace("Z", ".{fraction}Z")
+  expect dropouts("{second}.{fraction}") == dropouts(date)
+}
