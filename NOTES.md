@@ -43,7 +43,8 @@
   If it takes a second search, it has to beat `--shuffles` shuffles in each. The summary and the
   plot show the first, with times that are good to 1m.
 - A line ends with LF, CR LF or CR.
-- Times are kept to the millisecond. A span includes both of its ends.
+- Times may have up to nine decimals, and are cut to the millisecond.
+- A span includes both of its ends.
 - A rhythm needs at least three repeats, so `--longest` is cut to half the record, and a record
   that's too short for `--shortest` is refused.
 - The default `--shortest` falls to a hundredth of the record or a quarter of `--longest`, if that's

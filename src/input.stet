@@ -11,12 +11,17 @@ pub table Problem | message: Str {
 pub data BadLine { number: Int, problem: Problem }
 
 type Seconds = Decimal(3)
+type FineSeconds = Decimal(9)  // These only reach the year 2262.
+
+fn parse_seconds(field: Str) -> Seconds? {
+  Seconds.read(field) else Seconds.from_decimal(try FineSeconds.read(field), :floor)
+}
 
 fn parse_time(field: Str) -> Time {
   ms = if time.parse(field) is some(moment) {
     Int(moment.ms())
   } else {
-    (Seconds.read(field) else fail Problem.bad_time).units
+    (parse_seconds(field) else fail Problem.bad_time).units
   }
 
   Time.of(ms) else fail Problem.bad_time
