@@ -1,15 +1,21 @@
 import random
 import ./monitoring { Monitoring, Time }
-import ./samples { day, hour, minute, noise, nonstop, office_hours, second, timer }
+import ./samples { day, hour, minute, monitored, noise, nonstop, office_hours, second, timer }
 
 const period = 97 * minute
 
 // Starts from a beat of `guess` ms that passes through the first of the expiries.
-fn spacing_from(guess: F64, expiries: [Time], others: [Time], monitoring: Monitoring) -> F64 {
+fn spacing_from(
+  guess: F64,
+  expiries: [Time],
+  others: [Time],
+  monitoring: Monitoring,
+  burst: Int = 2 * minute,
+) -> F64 {
   record = Record { times: (expiries + others).sorted(), monitoring, resolution: second }
   anchor = F64(expiries[0])
   columns = (guess / F64(minute)).to_int() else panic("the guess is finite")
-  true_spacing(record, record.polish(Beat { anchor, period: guess, columns }), 2 * minute).period
+  true_spacing(record, record.polish(Beat { anchor, period: guess, columns }), burst).period
 }
 
 fn is_about(found: F64, expected: Int) -> Bool { (found - F64(expected)).abs() < F64(second) }
@@ -45,6 +51,14 @@ test "two branches with the same timer don't shorten it, unless they alternate e
 test "turns that were never monitored aren't supposed to have repeats" {
   expiries = List<Time>.filled_by(10, d => d * day + 10 * hour)
   expect is_about(spacing_from(F64(12 * hour), expiries, [], office_hours(10)), day)
+}
+
+test "a 49.7-day timer is settled in seconds, even if no dropouts count as one" {
+  monitoring = monitored(List.filled_by(1095, d => (d * day, (d + 1) * day - 10 * minute)))
+  wrap = 4_294_967 * second
+  expiries = timer(monitoring, wrap)
+  others = noise(monitoring, 200, 1)
+  expect is_about(spacing_from(F64(wrap), expiries, others, monitoring, burst: 0), wrap)
 }
 
 expect longest_step([-3, 9, 15, 33]) == 6
