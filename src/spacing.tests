@@ -61,5 +61,13 @@ test "a 49.7-day timer is settled in seconds, even if no dropouts count as one" 
   expect is_about(spacing_from(F64(wrap), expiries, others, monitoring, burst: 0), wrap)
 }
 
+test "a few dropouts are settled in seconds, however long and exact their timer is" {
+  spacing = each(minute, hour, day, 30 * day, 3650 * day)
+  monitoring = monitored([(0, 200 * spacing)])
+  (guess, burst) = (F64(each(1, 2, 61) * spacing), each(0, second, minute / 2))
+  found = spacing_from(guess, timer(monitoring, spacing), [], monitoring, burst)
+  expect is_about(found, spacing)
+}
+
 expect longest_step([-3, 9, 15, 33]) == 6
 expect longest_step([4]) == 0
