@@ -49,7 +49,8 @@
   that's too short for `--shortest` is refused.
 - The default `--shortest` falls to a hundredth of the record or a quarter of `--longest`, if that's
   less than 10m. It rises to twice the resolution, as far as `--longest` allows, and to 1s.
-- The true spacing is reported even if it lies outside the periods that were tried.
+- The true spacing is reported even if it lies outside the periods that were tried. The winning
+  period is divided by at most the number of bursts plus 1,000.
 - Turns that were never monitored aren't supposed to have repeats. So a 12h timer that's only
   watched by day is reported as 1d.
 - A burst is timed by its first dropout, and its gaps are measured in monitored time. A `--burst` of

@@ -16,18 +16,26 @@ fn fraction(record: Record, beat: Beat, parts: Int) -> Beat {
   record.refit(Beat { ..beat, period, columns })
 }
 
+// A timer of 1/n of the period draws n lines at that period. If those far outnumber the dropouts,
+// none is full enough to have won the search. The spare ones may fall where nobody was monitoring.
+const spare_lines = 1000
+
+fn most_parts(record: Record, beat: Beat) -> Int {
+  min(beat.columns, record.times.size + spare_lines)
+}
+
 // The fraction of the period that scores best, which is the whole unless repeats also fall between
 // the beats.
 fn best_fraction(record: Record, beat: Beat, shortest: Int) -> Beat {
   claim record.score(result) >= record.score(beat)
-  claim every parts in 2..=beat.columns {
+  claim every parts in 2..=most_parts(record, beat) {
     if every fewer in 2..=parts { not is_too_short(record, beat.period / F64(fewer), shortest) } {
       record.score(result) >= record.score(fraction(record, beat, parts))
     }
   }
 
   var best = beat, to_beat = record.score(beat)
-  for parts in 2..beat.columns + 1 {
+  for parts in 2..most_parts(record, beat) + 1 {
     invariant to_beat == record.score(best) and to_beat >= record.score(beat)
 
     if is_too_short(record, beat.period / F64(parts), shortest) { break }
