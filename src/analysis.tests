@@ -97,6 +97,18 @@ test "a year at short periods is known to be slow" {
   expect not is_slow(dropouts, nonstop(365), settings(6 * hour, day))
 }
 
+fn each_minute(days: Int) -> Monitoring {
+  monitored(List.filled_by(days * 1440, i => (i * minute, i * minute + 59 * second)))
+}
+
+test "a month with a span for each minute is known to be slow, unless polling joins them" {
+  monitoring = each_minute(30)
+  dropouts = noise(monitoring, 500, 1)
+  expect is_slow(dropouts, monitoring, Settings { ..settings(10 * minute, day), shuffles: 99 })
+  by_minute = Settings { ..settings(10 * minute, day, minute), shuffles: 99 }
+  expect not is_slow(polled(dropouts, minute), monitoring, by_minute)
+}
+
 test "too few dropouts have no rhythm" {
   dropouts = timer(nonstop(1), 5 * hour).first_items(each(0..3))
   expect analyze(dropouts, nonstop(1), settings(4 * hour, 12 * hour)).fit is none
