@@ -109,6 +109,21 @@ test "a month with a span for each minute is known to be slow, unless polling jo
   expect not is_slow(polled(dropouts, minute), monitoring, by_minute)
 }
 
+type Burden = days | dropouts | spans | shuffles | trials
+
+test "enough of any one thing makes a quick search slow" {
+  burden = each(Burden.all)
+  (quick, few) = (settings(10 * minute, day), noise(nonstop(60), 100, 1))
+  expect not is_slow(few, nonstop(60), quick)
+  expect match burden {
+    :days => is_slow(few, nonstop(6000), quick)
+    :dropouts => is_slow(timer(nonstop(60), 3 * minute), nonstop(60), quick)
+    :spans => is_slow(few, each_minute(60), quick)
+    :shuffles => is_slow(few, nonstop(60), Settings { ..quick, shuffles: 9999 })
+    :trials => is_slow(few, nonstop(60), settings(second, day))
+  }
+}
+
 test "too few dropouts have no rhythm" {
   dropouts = timer(nonstop(1), 5 * hour).first_items(each(0..3))
   expect analyze(dropouts, nonstop(1), settings(4 * hour, 12 * hour)).fit is none
