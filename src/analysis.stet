@@ -54,8 +54,9 @@ pub fn Analysis.score_to_beat(self) -> Score {
 
 // True if `analyze` would take more than about 20 seconds on four cores.
 pub fn is_slow(dropouts: [Time], monitoring: Monitoring, settings: Settings) -> Bool {
-  bursts = shuffles.burst_starts(dropouts, monitoring, settings.burst_gap()).size
-  Search { monitoring, range: settings.range }.work(bursts) * F64(settings.shuffles) > 5e10
+  bursts = settings.bursts(dropouts, monitoring)
+  search = Search { monitoring: bursts.log.monitoring, range: settings.range }
+  search.work(settings.shuffles, bursts.starts.size) > 5e10
 }
 
 // Gaps in the monitoring give a true period look-alikes, which a coarse fold can't tell from it. So

@@ -129,9 +129,13 @@ fn Search.grid_count(self) -> Int {
   max(cells_for_8, min(8 * cells_for_8, cheap_cells))
 }
 
-// Roughly how many steps it takes to fold one record over every trial period.
-pub fn Search.work(self, times: Size) -> F64 {
-  2.0 * F64(@grid_count()) * F64(times + 4 * most_columns)
+// Laying a span on a grid takes about as long as folding this many times.
+const steps_per_span = 16
+
+// Roughly how many steps it takes to fold the records over every trial period.
+pub fn Search.work(self, records: Size, times: Size) -> F64 {
+  per_grid = records * (times + 4 * most_columns) + steps_per_span * @monitoring.spans.size
+  2.0 * F64(@grid_count()) * F64(per_grid)
 }
 
 // Visits both grids that have this many cells, with the column counts that put their periods in
