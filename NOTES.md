@@ -1,6 +1,9 @@
 # Notes
 
 ## Open questions
+- **Should a log that mixes branches, or has one stamp off its monitor's ticks, get the true
+  period?** Today the first often gets a fraction of it, and the second gets 5m. REVIEWS.md has
+  these and five more questions, with what was measured.
 - **Should a narrow win be announced if its fitted period scores below a shuffle?** Rule 3 is taken
   to say no. That costs a few true but weak timers, such as three or four repeats, or two branches
   that only win together.

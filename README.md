@@ -70,7 +70,8 @@ as likely at one monitored moment as at another. Where monitoring ran for just 2
 as should. In such a case, distrust a score that only just wins.
 
 Only the strongest rhythm is reported, and it has to keep its phase, which a timer that restarts
-partway through the record doesn't.
+partway through the record doesn't. Give each branch a log of its own, too. A restart, or several
+branches with the same timer, can make it come out as a half or a third of its period.
 
 ## What's proved
 The proofs are about runs that finish. They don't rule out a crash, and they take the arithmetic of
@@ -78,19 +79,21 @@ scores, windows and positions as it's written, so that's only tested.
 
 - **Beating the shuffles.** A rhythm is announced exactly when the best trial period and the fitted
   one both score above every shuffle, and there are as many shuffles as were asked for. The fitted
-  score is that of the very period that's announced, and it's compared on every run. A period from
-  the second search of a busy five-minute log beats as many shuffles of those ticks too. That the
-  shuffles get the same search as the record is only tested.
+  period is the one that's announced, and its score is checked on every run. That the shuffles get
+  the same trial periods as the record, and are a fair stand-in for chance, is only tested.
+- **Busy five-minute logs.** If a log has too many dropouts to be taken for polling, its five-minute
+  ticks get a second search, and a period from that has to beat shuffles of those ticks too. Failing
+  that, a fraction of the first period may be announced, which has only beaten the first shuffles.
 - **Three repeats.** A rhythm has at least three, on different turns. Each is a different monitored
   dropout, whose logged time or tick is within its turn's window. That no repeat is overlooked is
   only tested, and so is the count of monitored turns.
-- **The true spacing.** No multiple of the announced period passes through all of its repeats. On
-  the way there, no fraction that's tried scores better than the one that's taken. That the outcome
-  is a planted timer's own period, and not a multiple of it, is only tested.
+- **The true spacing.** No multiple of the announced period passes through all of its repeats. That
+  it's the timer's own period is only tested. The proof allows a multiple of that, and a fraction
+  that also catches one other dropout.
 - **The dots.** The spiral draws as many dots as there are dropouts, each at the place of one of
-  them, from a list that has one mark for each. That list picks out as many repeats as the summary
-  counts, and none without a rhythm. The others are marked by whether they were monitored. Reading
-  the files, and turning a mark into SVG, is only tested.
+  them. Every dropout is marked once, as a repeat or else by whether it was monitored. As many are
+  repeats as the summary counts, and none without a rhythm. Reading the files, and giving each mark
+  its own dot and color in the SVG, is only tested.
 - **The spans.** Joining them neither adds nor loses a monitored moment. Painting them is only
   tested.
 - **The shuffles.** Each has as many times as were asked for, all within the spans that are
@@ -107,5 +110,6 @@ The compiler also checks that the search and the drawing use no clock, file or u
   its true spacing down to two ticks.
 - The dots, their colors and the blank stretches are right, as read back from the SVG of 68 records.
   Those have many kinds of span and logger, with and without a rhythm.
+- The spans, with their gaps, get at least half of the spiral, however far off a dropout is.
 - The same seed gives the same chart, on one core or several.
 - The chart never replaces an input, even through a link.

@@ -8,6 +8,8 @@ in a browser. Nothing panicked. Of the 782 planted timers that were announced, 7
 period. Eight were called 5m, as below, and the other 12 had few repeats or only just won.
 
 ### Bugs, worst first
+All five have since been fixed. The last now gets its warning, and is no faster.
+
 1. **One far-off dropout erases the spiral.** Take a week's timer with two days unmonitored, and add
    the line `0`, as a router logs before its clock is set. The week should be painted and the two
    days blank (SPEC.md, and rule 2). The whole week was drawn in a ring 0.1 pixels wide, so no band
