@@ -1,7 +1,8 @@
 import random
 import ./polling
 import ./samples {
-  day, hour, minute, monitored, noise, nonstop, office_hours, polled, second, timer,
+  day, hour, minute, monitored, noise, nonstop, office_hours, polled, restarting_timer, second,
+  timer,
 }
 
 fn settings(shortest: Int, longest: Int, resolution: Int = 1) -> Settings {
@@ -55,6 +56,59 @@ test "late stamps, misses and other dropouts don't bend a timer of whole ticks" 
   chosen = settings(2 * period, 2 * period, tick)
   rhythm = analyze(dropouts, monitoring, chosen).rhythm() else panic("missed")
   expect rhythm.beat.period.is_near(F64(period), 1.0)
+}
+
+// Searches a few periods around the timer's, and expects that one to within a part in 2,000.
+fn expect_period(period: Int, dropouts: [Time], monitoring: Monitoring) {
+  resolution = polling.apparent_resolution(dropouts, monitoring)
+  rhythm = analyze(dropouts, monitoring, settings(period * 9 / 10, period * 11 / 10, resolution))
+      .rhythm()
+    else panic("missed")
+  expect rhythm.beat.period.is_near(F64(period), 0.0005 * F64(period))
+}
+
+type Logger = exact | jittery | by_minute | lossy
+
+fn logged(kind: Logger, expiries: [Time], monitoring: Monitoring, seed: Int) -> List<Time> {
+  var rng = random.new(seed)
+  late: List<Time> = expiries.map(time => time + rng.between(0, 20 * second))
+  match kind {
+    :exact => expiries
+    :jittery => late
+    :by_minute => polled(expiries, minute, 2 * second)
+    :lossy => late.filter(_ => rng.below(4) > 0) + noise(monitoring, expiries.size / 3, seed)
+  }
+}
+
+test "a timer that restarts between long runs keeps its spacing, however it jumps" {
+  set_time_limit(120s)
+  (runs, parts, logger) = (each(2, 3, 8), each(2, 3, 4, 7, 1000), each(Logger.all))
+  seed = 10_000 * runs + 10 * parts + Int(logger)
+  var rng = random.new(seed)
+  period = rng.between(40 * minute, 4 * hour)
+  expiries = restarting_timer(period, runs, parts, edit rng)
+  monitoring = monitored([(0, expiries[expiries.size - 1] + minute)])
+  expect_period(period, logged(logger, expiries, monitoring, seed), monitoring)
+}
+
+test "a timer that never restarts keeps its spacing, however often it misses" {
+  set_time_limit(120s)
+  (tenths, seed) = (each(2, 3, 5), each(0..12))
+  var rng = random.new(100 * tenths + seed)
+  period = rng.between(40 * minute, 4 * hour)
+  monitoring = monitored([(0, 150 * period)])
+  expiries = timer(monitoring, period, 20 * second).filter(_ => rng.below(10) < tenths)
+  expect_period(period, expiries, monitoring)
+}
+
+test "turns that weren't monitored don't make a restart" {
+  set_time_limit(120s)
+  (period, step, run) = (97 * minute, each(2, 3), each(20, 35))
+
+  // One turn in every `step` is watched, and which one it is changes after each run.
+  turns = List.filled_by(3 * run, at => at * step + at / run)
+  monitoring = monitored(turns.map(turn => (turn * period, turn * period + period * 2 / 3)))
+  expect_period(period, timer(monitoring, period, 20 * second), monitoring)
 }
 
 // Logs a timer by checks every five minutes, and searches at the resolution that's detected.
