@@ -26,6 +26,7 @@
    record does.
 7. The same files and seed give the same chart.
 8. The summary counts as many repeats as there are red dots, and a rhythm has at least three.
+9. A timer that restarts between runs of 20 turns or more is never given a fraction of its period.
 
 ## Other rules
 - A shuffle scatters the bursts of dropouts at random over the monitored time.
@@ -56,6 +57,9 @@
   period is divided by at most the number of bursts plus 1,000.
 - Turns that were never monitored aren't supposed to have repeats. So a 12h timer that's only
   watched by day is reported as 1d.
+- Restarts are only supposed if one run has 20 turns, and the runs explain the dropouts clearly
+  better than a single beat does. If one run then can't beat the shuffles, the single beat stays
+  only if its period is within a twentieth of theirs.
 - A burst is timed by its first dropout, and its gaps are measured in monitored time. A `--burst` of
   two ticks or more is rounded down to whole ticks, and any is cut to a quarter of `--shortest`.
   Every dropout of a burst is still drawn.

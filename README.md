@@ -69,9 +69,20 @@ as likely at one monitored moment as at another. Where monitoring ran for just 2
 10, hours-long storms or spans rounded to the minute let three to six times as many beat 19 shuffles
 as should. In such a case, distrust a score that only just wins.
 
-Only the strongest rhythm is reported, and it has to keep its phase, which a timer that restarts
-partway through the record doesn't. Give each branch a log of its own, too. A restart, or several
-branches with the same timer, can make it come out as a half or a third of its period.
+Only the strongest rhythm is reported. Give each branch a log of its own, since several branches
+with the same timer can make it come out as a half or a third of its period.
+
+## Timers that restart
+A router's timer begins again when it reboots. If the repeats keep one spacing for runs of 20 turns
+or more, and only jump between runs, that spacing is reported, and not a fraction that passes
+through every run. One run is red, along with any that are in step with it. The limits are:
+
+- Shorter runs may not settle it, and may get a fraction of the period. So may runs in which half of
+  the repeats are missed or unmonitored, if that leaves only a handful.
+- The red repeats have to beat the shuffles by themselves. If they can't, as with a timer of a few
+  ticks in a short record, a fraction gives way to "No rhythm found".
+- Jumps of a tick or two, or dozens of restarts, can leave the period about 1% off. With that many,
+  it's now and then a multiple.
 
 ## What's proved
 The proofs are about runs that finish. They don't rule out a crash, and they take the arithmetic of
@@ -105,6 +116,8 @@ The compiler also checks that the search and the drawing use no clock, file or u
 
 ## What's only tested
 - A planted timer is found among noise, and its multiples and fractions lead back to it.
+- A timer that restarts between long runs keeps its spacing. So does one that only misses often, or
+  whose other turns weren't monitored.
 - Office hours, flapping, bad days and times in whole minutes seldom pass for a rhythm.
 - Polling seldom passes for a rhythm, even with late stamps or short spans, and a polled timer gets
   its true spacing down to two ticks.

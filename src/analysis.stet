@@ -78,10 +78,10 @@ fn Settings.bursts(self, dropouts: [Time], monitoring: Monitoring) -> Bursts {
   Bursts(dropouts, monitoring, @resolution, @burst_gap())
 }
 
-fn fit_rhythm(bursts: Bursts, rough: Beat, settings: Settings) -> Rhythm {
+fn fit_rhythm(bursts: Bursts, rough: Beat, settings: Settings, to_beat: Score) -> Rhythm {
   claim result.is_from(bursts)
 
-  Rhythm.of(spacing.true_spacing(bursts.record(), rough, settings.burst_gap()), bursts)
+  Rhythm.of(spacing.true_spacing(bursts.record(), rough, settings.burst_gap(), to_beat), bursts)
 }
 
 fn analyze_at_resolution(dropouts: [Time], given: Monitoring, settings: Settings) -> Analysis {
@@ -112,7 +112,7 @@ fn analyze_at_resolution(dropouts: [Time], given: Monitoring, settings: Settings
     // those would blur a spacing of a few ticks, so that's found from the times as they were
     // logged.
     unrounded = Record { ..bursts.record(), times, tick: 1 }
-    fit = fit_rhythm(bursts, best_beat(unrounded, peaks, to_beat), settings)
+    fit = fit_rhythm(bursts, best_beat(unrounded, peaks, to_beat), settings, to_beat)
   }
 
   Analysis { settings, bursts: starts.size, curve, best, shuffle_scores, fit }
@@ -162,6 +162,7 @@ fn fraction_behind_polls(
   monitoring: Monitoring,
   settings: Settings,
   fit: Rhythm,
+  to_beat: Score,
 ) -> Rhythm? {
   claim if result is some(timer) {
     timer.is_from(settings.at_five_minutes().bursts(dropouts, monitoring))
@@ -174,7 +175,7 @@ fn fraction_behind_polls(
   for multiple in [fit.beat, spacing.every_nth(fit.beat, 2, 0)] {
     // A half has to be two ticks.
     if record.ticks_in(multiple.period) < 4 { continue }
-    found = fit_rhythm(bursts, record.polish(multiple), coarse)
+    found = fit_rhythm(bursts, record.polish(multiple), coarse, to_beat)
     if found.score > (best?.score else 0) { best = found }
   }
 
@@ -202,7 +203,7 @@ pub fn analyze(dropouts: [Time], monitoring: Monitoring, settings: Settings) -> 
   fit = found.fit else return found
   if not polling.may_be_busy_polls(dropouts, settings.resolution) { return found }
   timer = timer_behind_polls(dropouts, monitoring, settings, fit)
-    else fraction_behind_polls(dropouts, monitoring, settings, fit)
+    else fraction_behind_polls(dropouts, monitoring, settings, fit, found.score_to_beat())
     else return found
   Analysis { ..found, fit: timer }
 }

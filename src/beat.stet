@@ -22,7 +22,7 @@ pub fn Beat.window(self) -> F64 { @period / F64(@columns) }
 // Counts in windows from the start of turn 0's.
 fn Beat.position(self, time: Int) -> F64 { (F64(time) - @anchor) / @window() + 0.5 }
 
-fn Beat.cell(self, time: Int) -> Int {
+pub fn Beat.cell(self, time: Int) -> Int {
   @position(time).floor().to_int() else panic("a window isn't empty")
 }
 
@@ -119,7 +119,7 @@ pub fn Record.ticks_in(self, period: F64) -> Int {
 }
 
 // The same beat, with the width of window that scores best.
-fn Record.tighten(self, beat: Beat) -> Beat {
+pub fn Record.tighten(self, beat: Beat) -> Beat {
   most = @ticks_in(beat.period)
   var choices: List<Beat> = [Beat { ..beat, columns: most.clamp(2, fewest_columns) }]
   loop {

@@ -1,7 +1,8 @@
 // Dropouts that line up at one period also line up at its half, and in two lines at its double.
 // This module picks the true spacing among those, even if it lies outside the searched range.
 import ./beat { Beat, Hit, Record, fewest_columns }
-import ./score { Contrast, min_repeats }
+import ./restarts
+import ./score { Contrast, Score, min_repeats }
 
 // Periods below two ticks, or clearly below `shortest`, aren't tried.
 fn is_too_short(record: Record, period: F64, shortest: Int) -> Bool {
@@ -67,7 +68,7 @@ fn lines_of(hit_turns: [Int], step: Int) -> List<Line> {
 const most_lines = 16
 
 // What a line has to add to the score, so that picking it out of `step` others wasn't just luck.
-fn line_cost(step: Int) -> F64 { 100.0 * (F64(step).ln() + 3.0) }
+pub fn line_cost(step: Int) -> F64 { 100.0 * (F64(step).ln() + 3.0) }
 
 // The multiple of the period whose few lines explain the dropouts best, if that's clearly better
 // than every turn does. A stray dropout on one of the other turns doesn't stop it.
@@ -143,13 +144,15 @@ fn skip_empty_turns(record: Record, beat: Beat) -> Beat {
   }
 }
 
-// Fractions come first, so that the multiples are judged on every repeat that there is.
-pub fn true_spacing(record: Record, beat: Beat, shortest: Int) -> Beat {
+// Fractions come first, so that the multiples are judged on every repeat that there is. `to_beat`
+// is the best score of a shuffle.
+pub fn true_spacing(record: Record, beat: Beat, shortest: Int, to_beat: Score) -> Beat {
   claim fit_no_multiple(record.tally(result).hits)
 
   finest = record.polish(best_fraction(record, beat, shortest))
   spaced = skip_empty_turns(record, record.polish(best_multiple(record, finest)))
 
   // Polishing may narrow the window, and lose the only hits that ruled out a multiple.
-  skip_empty_turns(record, record.polish(spaced))
+  steady = skip_empty_turns(record, record.polish(spaced))
+  skip_empty_turns(record, restarts.beat_of_one_run(record, steady, to_beat) else steady)
 }
