@@ -1,32 +1,24 @@
 # Notes
 
 ## Open questions
-- **Should a log that mixes branches, or has one stamp off its monitor's ticks, get the true
-  period?** Today the first often gets a fraction of it, and the second gets 5m. REVIEWS.md has
-  these and five more questions, with what was measured.
-- **Should a narrow win be announced if its fitted period scores below a shuffle?** Rule 3 is taken
-  to say no. That costs a few true but weak timers, such as three or four repeats, or two branches
-  that only win together.
-- **Should a busy five-minute log pass for a 5m rhythm?** If random dropouts fill a quarter of its
-  ticks or more, the rule for polling makes that a 5m timer, against rule 6. The times can't tell
-  the two apart, so the rule for polling stands, and `--resolution 5m` gives the other answer.
-- **What if a timer is barely longer than `--burst`?** The shuffles keep their bursts that far apart
-  too, so they may be as regular as the timer. Rule 3 stands, and a 2m 1s timer that's checked every
-  minute and never misses may need a lower `--burst` to be found.
+None.
 
 ## Rules that must always hold
 1. Every dropout appears exactly once on the spiral, at its own time.
 2. Time that nobody monitored is blank, and time that somebody monitored isn't.
 3. No rhythm is announced unless it beats every shuffled record, both as a trial period and as the
-   period that's announced. A tie loses.
+   period that's announced. A tie loses, and so does a narrow win whose fitted period loses.
 4. When a period and its multiples explain the same dropouts, I'm told the true spacing, however
    coarsely the times were logged, down to two ticks.
-5. My monitoring hours, a flapping link or rounded times don't pass for a rhythm.
+5. My monitoring hours, a flapping link or rounded times don't pass for a rhythm. The limit is that
+   storms under very short spans may beat the shuffles too often.
 6. My monitor's polling, every minute or every five, passes for a rhythm no more often than a random
-   record does.
+   record does. There are two limits. A busy five-minute log may be called 5m, even over a longer
+   timer. And one odd stamp undoes the detection of polling.
 7. The same files and seed give the same chart.
 8. The summary counts as many repeats as there are red dots, and a rhythm has at least three.
 9. A timer that restarts between runs of 20 turns or more is never given a fraction of its period.
+10. Each caution appears exactly when its conditions hold, and changes no verdict, period or dot.
 
 ## Other rules
 - A shuffle scatters the bursts of dropouts at random over the monitored time.
@@ -43,7 +35,7 @@
 - The ticks at the very starts of the spans, or at their ends, aren't scored if they have clearly
   fewer dropouts than the others, since they may not have been checked.
 - A timer of 10m or more that's checked every five minutes gets its true spacing even if it fills a
-  quarter of the ticks, unless it's too weak to displace the 5m rhythm of the first open question.
+  quarter of the ticks, unless it's too weak to displace the 5m rhythm that rule 6 allows.
   If it takes a second search, it has to beat `--shuffles` shuffles in each. The summary and the
   plot show the first, with times that are good to 1m.
 - A line ends with LF, CR LF or CR.
@@ -69,4 +61,9 @@
   red dot that was stamped outside the window.
 - With no rhythm, the spiral is wound at the best trial period, and the legend says so.
 - Above about 70 turns, the turns are drawn touching, and a short gap is a hairline.
+- The caution on polling rounds the fitted period, and not the headline's tenths of a second. A half
+  rounds up.
+- An option counts as given even at its default, so `--burst 2m` silences the caution on bursts.
+- Monitored dropouts that don't start a burst are all of them less the summary's count of bursts. So
+  they include two at one time or on one tick, and any on an edge tick that isn't scored.
 - The chart never replaces one of the input files.

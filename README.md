@@ -48,7 +48,8 @@ stays at the time that was logged.
 
 The times alone can't always tell a monitor's clock from a timer, so the rule has limits:
 
-- Other polling intervals, or later stamps, need `--resolution`.
+- Other polling intervals, or later stamps, need `--resolution`. One odd stamp is enough to undo the
+  detection.
 - A 5m timer that seldom drops the link is taken for polling. `--resolution 1m` shows it.
 - Random dropouts at a quarter or more of the five-minute checks are taken for a 5m timer, unless
   you give `--resolution 5m`. So is a longer timer that fills that many, if it's too weak to stand
@@ -71,6 +72,9 @@ as should. In such a case, distrust a score that only just wins.
 
 Only the strongest rhythm is reported. Give each branch a log of its own, since several branches
 with the same timer can make it come out as a half or a third of its period.
+
+The shuffles keep their bursts `--burst` apart, so they can be as regular as a timer that's barely
+longer than that. Such a timer may need a lower `--burst`.
 
 ## Timers that restart
 A router's timer begins again when it reboots. If the repeats keep one spacing for runs of 20 turns

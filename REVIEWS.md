@@ -28,7 +28,8 @@ All five have since been fixed. The last now gets its warning, and is no faster.
    100. The month printed no "this will take a while".
 
 ### For the owner to decide
-Each of these can give a wrong period or a false rhythm, with no warning.
+Each of these could give a wrong period or a false rhythm, with no warning. The owner has since
+decided them all, and the answers are in NOTES.md and README.md.
 
 - **Should one log hold several branches?** With one timer at random phases, the period was wrong
   for 13 of 96 logs of two branches, 14 of 62 of three, and 52 of 102 of ten or twenty. Nearly all
