@@ -57,6 +57,15 @@ The times alone can't always tell a monitor's clock from a timer, so the rule ha
 - A timer of a few ticks needs more repeats to stand out, above all if it often misses. One that's
   below `--shortest` is only found through its multiples, so lower that if you suspect one.
 
+## Cautions
+A caution is a line under the headline, in the summary and in the chart. It changes no verdict,
+period, dot or exit code.
+
+    If your monitor only checks every 15m, this may be its clock: give --resolution 15m.
+
+This appears without `--resolution`, if the period rounds, at the nearest second, to a whole number
+of minutes from 2m to 1h, and the repeats with a dropout are at least nine tenths of the bursts.
+
 ## How it works
 Each trial period folds the record into columns, and scores how much more often one column has a
 dropout than the others, for the time that it was monitored. Each shuffle scatters as many bursts

@@ -22,9 +22,11 @@ fn winding(analysis: Analysis, start: Time) -> Beat {
   }
 }
 
+const line_height = 21.0
+
 fn paragraph(top: Point, class: Str, lines: [Text]) -> List<Html> {
   List.filled_by(lines.size, i => {
-    drawing.label(Point { ..top, y: top.y + 21.0 * F64(i) }, class, lines[i])
+    drawing.label(Point { ..top, y: top.y + line_height * F64(i) }, class, lines[i])
   })
 }
 
@@ -69,7 +71,8 @@ fn legend(analysis: Analysis, spiral: Spiral, has_strays: Bool) -> List<Html> {
   parts
 }
 
-pub fn svg(dropouts: [Time], monitoring: Monitoring, analysis: Analysis) -> Text uses nothing {
+pub fn svg(dropouts: [Time], monitoring: Monitoring, analysis: Analysis, cautions: [Text]) -> Text
+    uses nothing {
   proved require if analysis.fit is some(fit) {
     every repeat in fit.repeats { dropouts.has(repeat.time) }
   }
@@ -87,12 +90,18 @@ pub fn svg(dropouts: [Time], monitoring: Monitoring, analysis: Analysis) -> Text
   has_strays = dropouts.any(time => monitoring.reading_at(time) is none)
   method = summary.method(dropouts, monitoring, analysis)
   repeats = analysis.rhythm()?.times() else []
+
+  // Cautions push the headline up as well as the evidence down, which has to clear the spiral.
+  pushed = line_height * F64(cautions.size)
+  top = 56.0 - pushed / 2.0
+  evidence =
+    paragraph(Point { x: 40.0, y: top + 30.0 + pushed }, "evidence", summary.evidence(analysis))
   picture: Html = """
     <svg xmlns="http://www.w3.org/2000/svg" viewBox="0 0 1600 990" role="img">
     <title>{headline}</title>
     {style}<rect width="1600" height="990" fill="white"/>
-    {drawing.label(Point { x: 40.0, y: 56.0 }, "title", headline)}
-    {paragraph(Point { x: 40.0, y: 86.0 }, "evidence", summary.evidence(analysis))}
+    {drawing.label(Point { x: 40.0, y: top }, "title", headline)}
+    {paragraph(Point { x: 40.0, y: top + 30.0 }, "caution", cautions)}{evidence}
     {spiral.draw(dropouts, monitoring, repeats)}
     {score_plot.draw(analysis)}
     {legend(analysis, spiral, has_strays)}

@@ -29,7 +29,7 @@ test "the summary counts as many repeats as the chart picks out" {
     seed,
   }
 
-  picture = svg(dropouts, monitoring, analysis.analyze(dropouts, monitoring, settings))
+  picture = svg(dropouts, monitoring, analysis.analyze(dropouts, monitoring, settings), [])
   red = picture.count("<circle class='repeat'")
   expect red > 20 and picture.contains(">{red} of ")
 }

@@ -3,6 +3,7 @@ import cli
 import io
 import system
 import ./analysis { Settings, ShuffleCount }
+import ./cautions { Given }
 import ./chart
 import ./folding { Range }
 import ./input
@@ -97,14 +98,14 @@ fn run(options: Options) {
     any input.dropouts(_) returned given { searched == given }
   }
 
-  claim before chart.svg(drawn, _, shown) {
+  claim before chart.svg(drawn, _, shown, _) {
     any analysis.analyze(searched, _, _) returned found {
       drawn == searched and identical(shown, found)
     }
   }
 
-  claim before summary.text(_, _, told) {
-    any chart.svg(_, _, shown) returned _ { identical(told, shown) }
+  claim before summary.text(_, _, told, printed) {
+    any chart.svg(_, _, shown, drawn) returned _ { identical(told, shown) and printed == drawn }
   }
 
   if options.out is some(out) {
@@ -122,12 +123,13 @@ fn run(options: Options) {
   }
 
   found = analysis.analyze(dropouts, monitoring, settings)
-  picture = chart.svg(dropouts, monitoring, found)
+  doubts = cautions.lines(found, Given { resolution: options.resolution is not none })
+  picture = chart.svg(dropouts, monitoring, found, doubts)
   io.save_or_print(options.out?.path(), add => add(picture)) catch e {
     fail Failure { exit_code: cannot_write, message: "{e}" }
   }
 
-  io.print_error(summary.text(dropouts, monitoring, found))
+  io.print_error(summary.text(dropouts, monitoring, found, doubts))
 }
 
 fn main() -> u8 {

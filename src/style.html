@@ -2,6 +2,7 @@
 text { font: 15px "Helvetica Neue", Helvetica, Arial, sans-serif; fill: #26323e }
 .title { font-size: 30px; font-weight: bold }
 .heading, .turn { font-weight: bold }
+.caution { font-weight: bold; fill: #8a4b00 }
 .note { font-size: 13px; fill: #5b6875 }
 .middle { text-anchor: middle }
 .end { text-anchor: end }

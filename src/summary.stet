@@ -62,7 +62,12 @@ pub fn method(dropouts: [Time], monitoring: Monitoring, analysis: Analysis) -> L
   lines
 }
 
-pub fn text(dropouts: [Time], monitoring: Monitoring, analysis: Analysis) -> Text {
-  details = evidence(analysis) + method(dropouts, monitoring, analysis)
+pub fn text(
+  dropouts: [Time],
+  monitoring: Monitoring,
+  analysis: Analysis,
+  cautions: [Text],
+) -> Text {
+  details = cautions + evidence(analysis) + method(dropouts, monitoring, analysis)
   "{headline(analysis)}.\n{details.join("\n")}"
 }

@@ -1,21 +1,38 @@
 #!/usr/bin/env python3
 # Checks how the built program's summary begins, for logs that could send someone hunting for a
-# timer that doesn't exist. Times are in seconds after START.
+# timer that doesn't exist, and that the chart begins the same way. Times are in seconds after
+# START.
 import os, subprocess, sys
+import xml.etree.ElementTree as xml
 
+SVG = "{http://www.w3.org/2000/svg}"
 START, DAY = 1772409600, 86400
 failures = []
 
 
-def check(name, dropouts, days, expected):
+# Returns the chart, from the spiral on.
+def check(name, dropouts, days, expected, options=""):
     with open("dropouts", "w") as file:
         file.writelines(f"{START + time}\n" for time in dropouts)
     with open("spans", "w") as file:
         file.write(f"{START},{START + days * DAY}\n")
-    command = [os.environ["PROGRAM"], "dropouts", "spans"]
-    summary = subprocess.run(command, capture_output=True, text=True, check=True).stderr
+    command = [os.environ["PROGRAM"], "dropouts", "spans", *options.split()]
+    run = subprocess.run(command, capture_output=True, text=True, check=True)
+    summary, chart = run.stderr, run.stdout
     if not summary.startswith(expected):
         failures.append(f"{name}: expected '{expected}', but got: {summary}")
+
+    # The lines don't overlap, and lie between the top edge and the spiral's labels.
+    header = [text for text in xml.fromstring(chart).findall(SVG + "text") if text.get("x") == "40"]
+    lines, rows = [text.text for text in header], [float(text.get("y")) for text in header]
+    assert summary.startswith(lines[0] + ".\n" + "\n".join(lines[1:]) + "\nMonitoring began"), name
+    assert all(b - a >= 21 for a, b in zip(rows, rows[1:])) and rows[0] >= 30 and rows[-1] <= 135
+    return chart[chart.index("<g id='track'>") :]
+
+
+def clock(step):
+    caution = f"If your monitor only checks every {step}, this may be its clock: give --resolution"
+    return f"Dropouts repeat every {step}.\n{caution} {step}.\n"
 
 
 dropouts = [*range(600, 300_000, 5820), *range(306_150, 600_000, 5820)]
@@ -40,5 +57,42 @@ turns = [
 ]
 dropouts = [600 + 2910 * turn for turn in turns]
 check("a timer that only misses often", dropouts, 7, "Dropouts repeat every 48m 30s.\n82 of 208 ")
+
+dropouts = [
+    9909, 18907, 30608, 36908, 55807, 57609, 65708, 87308, 89107, 95408, 112508, 121508, 130509,
+    136807, 139509, 140407, 144908, 157509, 158408, 187207, 231309, 233107, 245707, 246607, 249308,
+    266409, 275408, 297009, 304208, 308708, 329408, 338408, 357307, 369908, 388808, 391509, 403207,
+    407707, 408608, 417607, 450007, 451809, 475207, 485108, 503109, 513007, 513008, 514808, 530109,
+    531008, 541807, 556208, 567907, 576008, 577809, 581409, 595807, 600307,
+]
+chart = check("checks every 15m", dropouts, 7, clock("15m"))
+same = check("what's detected", dropouts, 7, "Dropouts repeat every 15m.\n57 of", "--resolution 5m")
+assert chart == same, "a caution changes nothing else"
+check("the advice", dropouts, 7, "No rhythm found.\nThe best score", "--resolution 15m")
+
+dropouts = [
+    0, 6300, 12901, 18002, 19502, 22500, 26102, 29401, 33601, 34500, 34800, 35101, 39300, 45901,
+    47101, 49202, 50100, 52802, 53700, 56102, 61500, 63002, 63602, 64201, 69900, 74402, 75300,
+    78901, 81902, 85801, 88201, 88202, 90900, 91800, 96301, 98101, 103202, 113100, 115500, 121201,
+    123609, 135900, 137701, 138901, 145201, 150301, 159300, 163502, 169200, 169800, 171001, 171002,
+    177901, 183902, 188100, 193200, 197101, 203700, 209402, 210601, 218700, 224702, 234600, 241500,
+    244801, 246300, 248401, 251400, 252000, 255000, 256501, 257100, 260700, 266402, 267600, 276001,
+    280501, 283802, 289200, 290701, 296700, 299702, 300901, 305100, 320702, 322501, 326700, 326701,
+    327902, 329100, 329101, 331201, 339900, 360902, 366900, 374701, 378901, 381900, 386701, 391802,
+    394800, 398101, 416401, 420301, 421800, 422100, 427200, 429901, 441001, 443700, 448202, 449402,
+    451502, 462601, 463502, 467401, 470700, 474900, 475800, 478802, 484202, 490501, 490502, 494100,
+    494402, 505201, 506400, 510001, 514800, 516302, 521401, 533102, 543901, 547502, 557102, 562801,
+    565800, 568201, 574801, 578701, 581100, 582902, 592501, 599102, 602400, 602402,
+]
+check("checks every 5m, and a late stamp", dropouts, 7, clock("5m"))
+
+others = [
+    3790, 5284, 7166, 9906, 16025, 18883, 22877, 23155, 26230, 28548, 31736, 46696, 54208, 54311,
+    55760, 61448, 62674, 71984, 75076, 78798, 80423, 84255, 84991, 89642, 92117, 93288, 95105,
+    98046, 99085, 102279, 108292, 109228, 111039, 117899, 136893, 138499, 140697, 142595, 145076,
+    146135, 147317, 152147, 158789, 160087, 160164, 171204,
+]
+dropouts = [*range(607, 2 * DAY, 1800), *others]
+check("a 30m timer among other dropouts", dropouts, 2, "Dropouts repeat every 30m.\n96 of 96 ")
 
 sys.exit("\n".join(failures) or 0)
