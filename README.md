@@ -66,6 +66,12 @@ period, dot or exit code.
 This appears without `--resolution`, if the period rounds, at the nearest second, to a whole number
 of minutes from 2m to 1h, and the repeats with a dropout are at least nine tenths of the bursts.
 
+    Many dropouts were merged into bursts. To look for a faster timer, lower --burst.
+
+This appears without `--burst`, with or without a rhythm, if the monitored dropouts that don't start
+a burst are at least 10, and at least a fifth of all the monitored ones. A timer that's faster than
+`--burst` can't be told from a flapping link, so it gets no rhythm, or a multiple of its period.
+
 ## How it works
 Each trial period folds the record into columns, and scores how much more often one column has a
 dropout than the others, for the time that it was monitored. Each shuffle scatters as many bursts

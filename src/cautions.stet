@@ -1,11 +1,12 @@
 // Warns of an answer that the times alone can't settle. A caution is worked out from the finished
 // analysis, so it can't change what was found.
 import ./analysis { Analysis }
+import ./monitoring { Monitoring, Time, is_covered }
 import ./rhythm { Rhythm }
 import ./words
 
 // Which options were on the command line. Whoever gave one doesn't need to be told of it.
-pub data Given { resolution: Bool = false }
+pub data Given { resolution: Bool = false, burst: Bool = false }
 
 spec fn nearest_second(rhythm: Rhythm) -> Int? { (rhythm.beat.period / 1000.0).round().to_int() }
 
@@ -31,11 +32,43 @@ fn on_polling(minutes: Int) -> Text {
   "If your monitor only checks every {step}, this may be its clock: give --resolution {step}."
 }
 
+// True if so many dropouts don't start a burst that a timer could be hiding among them.
+fn are_many_merged(dropouts: [Time], monitoring: Monitoring, bursts: Int) -> Bool {
+  claim {
+    monitored = dropouts.count(time => is_covered(monitoring.spans, time))
+    result == (bursts + 10 <= monitored and 5 * bursts <= 4 * monitored)
+  }
+
+  seen = dropouts.count(time => monitoring.reading_at(time) is not none)
+  merged = seen - bursts
+  merged >= 10 and 5 * merged >= seen
+}
+
+const on_bursts =
+  "Many dropouts were merged into bursts. To look for a faster timer, lower --burst."
+
 // The lines that go under the headline.
-pub fn lines(analysis: Analysis, given: Given) -> List<Text> uses nothing {
+pub fn lines(
+  dropouts: [Time],
+  monitoring: Monitoring,
+  analysis: Analysis,
+  given: Given,
+) -> List<Text> uses nothing {
+  claim {
+    minutes = if given.resolution { none } else { suspect_clock(analysis) }
+    is_merged = not given.burst and are_many_merged(dropouts, monitoring, analysis.bursts)
+    result.size == (if minutes is none { 0 } else { 1 }) + (if is_merged { 1 } else { 0 })
+      and (if minutes is some(step) { result[0] == on_polling(step) })
+      and (if is_merged { result[result.size - 1] == on_bursts })
+  }
+
   var found = List<Text>()
   if not given.resolution and suspect_clock(analysis) is some(minutes) {
     found.push(on_polling(minutes))
+  }
+
+  if not given.burst and are_many_merged(dropouts, monitoring, analysis.bursts) {
+    found.push(on_bursts)
   }
 
   found

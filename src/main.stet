@@ -23,7 +23,7 @@ data Options {
   out: cli.File?,  // where to save the SVG, in place of printing it
   shortest: Period?,  // the shortest period to try (default 10m, or less for a short record)
   longest: Period?,  // the longest period to try (default and at most half the record)
-  burst: Gap = 2m,  // dropouts that are closer than this count as one
+  burst: Gap?,  // dropouts that are closer than this count as one (default 2m)
   resolution: Resolution?,  // the polling or rounding step (detected up to 1m, and at 5m)
   shuffles: ShuffleCount = 99,  // how many shuffled records a rhythm has to beat
   seed: Int = 1,  // chooses the shuffles
@@ -75,7 +75,7 @@ fn choose_settings(options: Options, dropouts: [Time], monitoring: Monitoring) -
   range = Range { shortest, longest }
   Settings {
     range,
-    burst: options.burst.ms(),
+    burst: options.burst.map(gap => gap.ms()) else 120_000,
     resolution,
     shuffles: options.shuffles,
     seed: options.seed,
@@ -95,13 +95,26 @@ fn check_not_input(out: Path, input_file: Path) {
 fn run(options: Options) {
   // The chart and the summary are of the dropouts that were read, and of the same analysis.
   claim before analysis.analyze(searched, _, _) {
-    any input.dropouts(_) returned given { searched == given }
+    any input.dropouts(_) returned listed { searched == listed }
   }
 
   claim before chart.svg(drawn, _, shown, _) {
     any analysis.analyze(searched, _, _) returned found {
       drawn == searched and identical(shown, found)
     }
+  }
+
+  // Both have the cautions that this analysis and these options call for.
+  claim before cautions.lines(counted, _, judged, flags) {
+    flags.resolution == (options.resolution is not none)
+      and flags.burst == (options.burst is not none)
+      and any analysis.analyze(searched, _, _) returned found {
+        counted == searched and identical(judged, found)
+      }
+  }
+
+  claim before chart.svg(_, _, _, drawn) {
+    any cautions.lines(_, _, _, _) returned due { drawn == due }
   }
 
   claim before summary.text(_, _, told, printed) {
@@ -123,7 +136,8 @@ fn run(options: Options) {
   }
 
   found = analysis.analyze(dropouts, monitoring, settings)
-  doubts = cautions.lines(found, Given { resolution: options.resolution is not none })
+  given = Given { resolution: options.resolution is not none, burst: options.burst is not none }
+  doubts = cautions.lines(dropouts, monitoring, found, given)
   picture = chart.svg(dropouts, monitoring, found, doubts)
   io.save_or_print(options.out?.path(), add => add(picture)) catch e {
     fail Failure { exit_code: cannot_write, message: "{e}" }

@@ -95,4 +95,31 @@ others = [
 dropouts = [*range(607, 2 * DAY, 1800), *others]
 check("a 30m timer among other dropouts", dropouts, 2, "Dropouts repeat every 30m.\n96 of 96 ")
 
+MERGED = "Many dropouts were merged into bursts. To look for a faster timer, lower --burst.\n"
+
+# Each digit says how many seconds late a repeat was.
+delays = (
+    "11120002100202222221101122011102101000122220101202212001020101210221000200010120"
+    "21210222201000011012200121100210201112012210011201101122020111021001012200102110"
+    "21001100001001211200001012012212000121222222000121110010101010110101110220010021"
+    "01002021121010012000101021100122201002111112210201020210012200001022201020021102"
+    "11102012212221110220210202210212110110102202100200101111102011021102021210202021"
+    "20010221220021012221220220202220002112222022101111110122111020112010010211222100"
+    "01022121001121220202012111200111211222002010021200210212101101012111001000022101"
+    "10010221202211011000022002221101121100201220012200102111222211022111122002012201"
+    "00002021121202101212120222000122121221210102111101202001011211221122212220021202"
+    "11100201020002021201120210020202211210201222122012001010000011111200222122222002"
+    "12002100210001001010211001200011010112022210011222221200121220020120221102100202"
+    "10202211201010022111211221011210011020210022210021101101220202220012101101121202"
+)
+dropouts = [16 + 90 * turn + int(delay) for turn, delay in enumerate(delays)]
+chart = check("a 90s timer", dropouts, 1, "No rhythm found.\n" + MERGED, "--shuffles 19")
+same = check("the default", dropouts, 1, "No rhythm found.\nThe best", "--shuffles 19 --burst 2m")
+assert chart == same, "a caution changes nothing else"
+found = "Dropouts repeat every 1m 30s.\n960 of 960 "
+check("a lower --burst", dropouts, 1, found, "--shuffles 19 --burst 20s")
+
+dropouts = [time + again for time in range(7, 2 * DAY, 3600) for again in (0, 11)]
+check("an hourly flap", dropouts, 2, clock("1h") + MERGED + "48 of 48 ")
+
 sys.exit("\n".join(failures) or 0)
