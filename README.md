@@ -130,6 +130,9 @@ scores, windows and positions as it's written, so that's only tested.
   searched. Fitting those spans to a monitor's ticks is only tested.
 - **The resolution.** Detecting it follows all three rules under "Monitors that poll", with the
   count of a quarter. That `--resolution` overrides it is only tested.
+- **The cautions.** Each is raised exactly when its conditions hold, with the one on polling first,
+  and the summary and the chart are handed the same ones. Their wording, their place under the
+  headline, and the count of bursts that they rest on are only tested.
 
 The compiler also checks that the search and the drawing use no clock, file or unseeded randomness.
 
@@ -143,5 +146,6 @@ The compiler also checks that the search and the drawing use no clock, file or u
 - The dots, their colors and the blank stretches are right, as read back from the SVG of 68 records.
   Those have many kinds of span and logger, with and without a rhythm.
 - The spans, with their gaps, get at least half of the spiral, however far off a dropout is.
+- A caution changes nothing in the chart below the evidence.
 - The same seed gives the same chart, on one core or several.
 - The chart never replaces an input, even through a link.
