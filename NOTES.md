@@ -1,7 +1,9 @@
 # Notes
 
 ## Open questions
-None.
+- **Should rule 9 hold for runs that only have a handful of repeats?** If half of a 20-turn run is
+  missed or unmonitored, it can look like a faster timer that misses often, which has to keep its
+  period. Today the fraction stays unless the runs are clearly better. README.md gives the limit.
 
 ## Rules that must always hold
 1. Every dropout appears exactly once on the spiral, at its own time.
