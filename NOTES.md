@@ -1,12 +1,13 @@
 # Notes
 
 ## Open questions
-- **Should rule 9 hold for runs that only have a handful of repeats?** If half of a 20-turn run is
-  missed or unmonitored, it can look like a faster timer that misses often, which has to keep its
-  period. Today the fraction stays unless the runs are clearly better. README.md gives the limit.
+- **Is `TIME,#12` the branch `#12`, or a comment where the name should be?** Today the name starts
+  after its comma, so it's a branch. A `#` only starts a comment before that comma.
+- **Should a branch that's too short to search get a "Not scored" line?** Alone it has no summary.
+  Today it gets one if it has dropouts outside its spans, as any other branch does.
 
 ## Rules that must always hold
-1. Every dropout appears exactly once on the spiral, at its own time.
+1. Every dropout appears exactly once, on its own branch's spiral, at its own time.
 2. Time that nobody monitored is blank, and time that somebody monitored isn't.
 3. No rhythm is announced unless it beats every shuffled record, both as a trial period and as the
    period that's announced. A tie loses, and so does a narrow win whose fitted period loses.
@@ -20,7 +21,15 @@
 7. The same files and seed give the same chart.
 8. The summary counts as many repeats as there are red dots, and a rhythm has at least three.
 9. A timer that restarts between runs of 20 turns or more is never given a fraction of its period.
+   The limit is runs with only a handful of repeats, as when half are missed or unmonitored.
 10. Each caution appears exactly when its conditions hold, and changes no verdict, period or dot.
+    A doubtful branch gets none on polling.
+11. A log of many branches with no timers shows a rhythm no more often than one random record does,
+    however many there are and however alike. The limits of rules 5 and 6 apply to each branch.
+12. A branch's announced period and red dots are the ones it gets alone, and `--branch` gives just
+    what it gets alone, with its name.
+13. With one branch the bar isn't raised, and a clean timer of a few hours with 20 repeats is still
+    announced among 200.
 
 ## Other rules
 - A shuffle scatters the bursts of dropouts at random over the monitored time.
@@ -69,3 +78,12 @@
 - Monitored dropouts that don't start a burst are all of them less the summary's count of bursts. So
   they include two at one time or on one tick, and any on an edge tick that isn't scored.
 - The chart never replaces one of the input files.
+- Branches that are too short to search don't raise the bar. A log with no other kind exits with 0,
+  but `--branch` refuses one as it would be refused alone.
+- Both the best trial period and the fitted one have to clear the higher bar, and a tie loses.
+- Both files are checked in full, even with `--branch`. A time or a span that can't be read is
+  reported before a missing or empty name, and the dropouts' file before the spans'.
+- A span with a name needs its commas. A name's case, and the spaces inside it, are kept.
+- A doubtful branch's spiral is wound at its best trial period, whose length isn't given. One that's
+  too short is wound at half of its record, and has no score plot.
+- The panels go across and then down, in two columns, or in one if a line is too long for that.
