@@ -71,8 +71,26 @@ fn legend(analysis: Analysis, spiral: Spiral, has_strays: Bool) -> List<Html> {
   parts
 }
 
-pub fn svg(dropouts: [Time], monitoring: Monitoring, analysis: Analysis, cautions: [Text]) -> Text
-    uses nothing {
+// A long name starts further left, as far as the spiral's labels allow.
+fn details(method: [Text], branch: Text?) -> List<Html> {
+  top = Point { x: 980.0, y: 880.0 }
+  var parts = paragraph(top, "note", method)
+  if branch is some(name) {
+    line = summary.branch_line(name)
+    x = (1590.0 - drawing.room_for(line, 13.0)).clamp(680.0, top.x)
+    parts.push(drawing.label(Point { x, y: top.y + line_height * F64(method.size) }, "note", line))
+  }
+
+  parts
+}
+
+pub fn svg(
+  dropouts: [Time],
+  monitoring: Monitoring,
+  analysis: Analysis,
+  cautions: [Text],
+  branch: Text? = none,
+) -> Text uses nothing {
   proved require if analysis.fit is some(fit) {
     every repeat in fit.repeats { dropouts.has(repeat.time) }
   }
@@ -105,7 +123,7 @@ pub fn svg(dropouts: [Time], monitoring: Monitoring, analysis: Analysis, caution
     {spiral.draw(dropouts, monitoring, repeats)}
     {score_plot.draw(analysis)}
     {legend(analysis, spiral, has_strays)}
-    {paragraph(Point { x: 980.0, y: 880.0 }, "note", method)}
+    {details(method, branch)}
     </svg>
 
     """

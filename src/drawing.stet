@@ -11,6 +11,15 @@ pub fn label(at: Point, class: Str, text: Str) -> Html {
   "<text class='{class}' x='{number(at.x)}' y='{number(at.y)}'>{text}</text>\n"
 }
 
+// At least as wide as the text is drawn, even in bold. An SVG has no way to measure it.
+pub fn room_for(text: Str, font_size: F64) -> F64 {
+  font_size * text.char_list().sum(c => match c {
+    'm' | 'w' | '#'..='&' | '@'..='Z' => 1.05
+    ' '..='~' => 0.62
+    else => 1.3
+  })
+}
+
 pub fn path(class: Str, steps: Str) -> Html { "<path class='{class}' d='{steps}'/>\n" }
 
 pub fn line(from: Point, to: Point, class: Str) -> Html {

@@ -3,6 +3,7 @@ import cli
 import io
 import system
 import ./analysis { Settings, ShuffleCount }
+import ./branches { Branch, Files }
 import ./cautions { Given }
 import ./chart
 import ./folding { Range }
@@ -18,9 +19,10 @@ type Resolution = Duration where 1ms <= it <= 24h, "has to be from 1ms to 24h"
 
 // Searches dropout times for a hidden repeat interval, and draws them on a spiral as SVG.
 data Options {
-  dropouts: cli.File,  // a time on each line, as 2026-03-02T09:15:00Z or Unix seconds
-  spans: cli.File,  // when monitoring ran, with a start and an end on each line
+  dropouts: cli.File,  // TIME or TIME,NAME on each line, as 2026-03-02T09:15:00Z or Unix seconds
+  spans: cli.File,  // when monitoring ran, with START,END or START,END,NAME on each line
   out: cli.File?,  // where to save the SVG, in place of printing it
+  branch: Text?,  // give this branch's full chart and summary, as it would get alone
   shortest: Period?,  // the shortest period to try (default 10m, or less for a short record)
   longest: Period?,  // the longest period to try (default and at most half the record)
   burst: Gap?,  // dropouts that are closer than this count as one (default 2m)
@@ -33,6 +35,7 @@ Options is cli.Cli {
   dropouts as "DROPOUTS",
   spans as "SPANS",
   out as "-o --out FILE",
+  branch as "--branch NAME",
   shortest as "--shortest TIME",
   longest as "--longest TIME",
   burst as "--burst TIME",
@@ -45,11 +48,30 @@ const bad_input: u8 = 1
 const cannot_start: u8 = 2
 const cannot_write: u8 = 3
 
+fn at_line(path: Path, bad: input.BadLine) -> Failure {
+  Failure { exit_code: bad_input, message: "{path}:{bad.number}: {bad.problem.message}" }
+}
+
 fn load<T: Owned>(path: Path, parse: fn(Str) -> T fails input.BadLine) -> T {
   text = io.read_text(path) catch e { fail Failure { exit_code: cannot_start, message: "{e}" } }
-  parse(text) catch e {
-    fail Failure { exit_code: bad_input, message: "{path}:{e.number}: {e.problem.message}" }
+  parse(text) catch e { fail at_line(path, e) }
+}
+
+fn load_files(options: Options) -> Files {
+  (dropouts, spans) = (options.dropouts.path(), options.spans.path())
+  files = Files {
+    dropouts: load(dropouts, text => input.dropouts(text)),
+    spans: load(spans, text => input.spans(text)),
   }
+
+  has_names = not files.names().is_empty()
+  input.check_names(files.dropouts, is_required: has_names) catch e { fail at_line(dropouts, e) }
+  input.check_names(files.spans, is_required: false) catch e { fail at_line(spans, e) }
+  if files.unmonitored() is some(name) {
+    fail Failure { exit_code: bad_input, message: "there are no monitored spans for \"{name}\"" }
+  }
+
+  files
 }
 
 // Fills in the defaults, which depend on the record.
@@ -92,13 +114,14 @@ fn check_not_input(out: Path, input_file: Path) {
   }
 }
 
-fn run(options: Options) {
+// For files without names, or the branch that was asked for.
+fn report_alone(options: Options, files: Files) {
   // The chart and the summary are of the dropouts that were read, and of the same analysis.
   claim before analysis.analyze(searched, _, _) {
-    any input.dropouts(_) returned listed { searched == listed }
+    searched == files.dropouts.filter(line => line.name == options.branch).map(line => line.value)
   }
 
-  claim before chart.svg(drawn, _, shown, _) {
+  claim before chart.svg(drawn, _, shown, _, _) {
     any analysis.analyze(searched, _, _) returned found {
       drawn == searched and identical(shown, found)
     }
@@ -113,22 +136,15 @@ fn run(options: Options) {
       }
   }
 
-  claim before chart.svg(_, _, _, drawn) {
+  claim before chart.svg(_, _, _, drawn, _) {
     any cautions.lines(_, _, _, _) returned due { drawn == due }
   }
 
-  claim before summary.text(_, _, told, printed) {
-    any chart.svg(_, _, shown, drawn) returned _ { identical(told, shown) and printed == drawn }
+  claim before summary.text(_, _, told, printed, _) {
+    any chart.svg(_, _, shown, drawn, _) returned _ { identical(told, shown) and printed == drawn }
   }
 
-  if options.out is some(out) {
-    check_not_input(out.path(), options.dropouts.path())
-    check_not_input(out.path(), options.spans.path())
-  }
-
-  dropouts = load(options.dropouts.path(), text => input.dropouts(text))
-  spans = load(options.spans.path(), text => input.spans(text))
-  monitoring = Monitoring.of(spans)
+  Branch { dropouts, monitoring } = files.branch(options.branch)
     else fail Failure { exit_code: bad_input, message: "there are no monitored spans" }
   settings = choose_settings(options, dropouts, monitoring)
   if analysis.is_slow(dropouts, monitoring, settings) {
@@ -138,12 +154,31 @@ fn run(options: Options) {
   found = analysis.analyze(dropouts, monitoring, settings)
   given = Given { resolution: options.resolution is not none, burst: options.burst is not none }
   doubts = cautions.lines(dropouts, monitoring, found, given)
-  picture = chart.svg(dropouts, monitoring, found, doubts)
+  picture = chart.svg(dropouts, monitoring, found, doubts, options.branch)
   io.save_or_print(options.out?.path(), add => add(picture)) catch e {
     fail Failure { exit_code: cannot_write, message: "{e}" }
   }
 
-  io.print_error(summary.text(dropouts, monitoring, found, doubts))
+  io.print_error(summary.text(dropouts, monitoring, found, doubts, options.branch))
+}
+
+fn run(options: Options) {
+  if options.out is some(out) {
+    check_not_input(out.path(), options.dropouts.path())
+    check_not_input(out.path(), options.spans.path())
+  }
+
+  files = load_files(options)
+  names = files.names()
+  if options.branch is some(name) and not names.has(name) {
+    fail Failure { exit_code: cannot_start, message: "no branch is named \"{name}\"" }
+  }
+
+  if options.branch is none and not names.is_empty() {
+    fail Failure { exit_code: cannot_start, message: "choose a branch with --branch" }
+  }
+
+  report_alone(options, files)
 }
 
 fn main() -> u8 {

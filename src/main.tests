@@ -1,11 +1,13 @@
 // These tests run the real main on a simulated machine.
-import server/scenarios { CommandResult, read_file, run_command }
+import server/scenarios { CommandResult, read_file, run_command, write_file }
 
 const timer: Text = List
   .filled_by(27, i => 60 + 407 * i)
   .filter(second => not (3600 < second < 7200))
   .map(second => "{second}\n")
   .join("")
+
+const log = timer.replace("\n", ",Leeds\n") + "100,York\n5000,York\n7300,York\n"
 
 fn with_tool(scene: fn()) {
   scenarios.run(
@@ -17,6 +19,7 @@ fn with_tool(scene: fn()) {
       ("empty", ""),
       ("flap", "100\n110\n141\n"),
       ("timer", timer),
+      ("log", log),
       ("lucky", "25441\n144724\n16261\n65703\n131642\n"),
       ("lucky-spans", "10607,91568\n128397,162144\n"),
     ],
@@ -119,5 +122,39 @@ test "input that can't be used is refused" with scenarios {
     expect run_command("x spans") == refusal(2, "\"x\": no such file or folder")
     expect run_command("few few") == refusal(1, "few:1: expected a start time and an end time")
     expect run_command("few empty") == refusal(1, "there are no monitored spans")
+  })
+}
+
+test "--branch gives what the branch gets alone, and then its name" with scenarios {
+  with_tool(() => {
+    write_file("named-spans", "0,3600\n3600,7200,Hull\n7200,10800,Leeds\n7200,10800,York\n")
+    for (name, file) in [("Leeds", "timer"), ("York", "few")] {
+      alone = run_command("{file} spans {quick}")
+      chosen = run_command("log named-spans {quick} --branch {name}")
+      expect chosen.stderr == alone.stderr + "Branch: {name}.\n"
+      (added, kept) = (">Branch: {name}.</text>", chosen.stdout.lines())
+      expect kept[kept.size - 3].ends_with(added)
+      expect kept.filter(line => not line.ends_with(added)) == alone.stdout.lines()
+    }
+  })
+}
+
+test "--branch has to name a branch" with scenarios {
+  with_tool(() => {
+    expect run_command("log spans --branch leeds") == refusal(2, "no branch is named \"leeds\"")
+    expect run_command("few spans --branch York") == refusal(2, "no branch is named \"York\"")
+  })
+}
+
+test "a missing or empty name is refused, and so is a branch with no span" with scenarios {
+  with_tool(() => {
+    write_file("mixed", "# export\n1,Leeds\n2\n3,\n")
+    write_file("blank", "0,9\n0,9, \n")
+    write_file("leeds", "0,10800,Leeds\n")
+    missing = "expected a branch's name, since other lines have one"
+    expect run_command("mixed spans") == refusal(1, "mixed:3: {missing}")
+    expect run_command("few leeds") == refusal(1, "few:1: {missing}")
+    expect run_command("few blank") == refusal(1, "blank:2: the branch's name is empty")
+    expect run_command("log leeds") == refusal(1, "there are no monitored spans for \"York\"")
   })
 }

@@ -62,12 +62,17 @@ pub fn method(dropouts: [Time], monitoring: Monitoring, analysis: Analysis) -> L
   lines
 }
 
+// The last line of details, for a branch that was asked for by name.
+pub fn branch_line(name: Str) -> Text { "Branch: {name}." }
+
 pub fn text(
   dropouts: [Time],
   monitoring: Monitoring,
   analysis: Analysis,
   cautions: [Text],
+  branch: Text?,
 ) -> Text {
-  details = cautions + evidence(analysis) + method(dropouts, monitoring, analysis)
+  var details = cautions + evidence(analysis) + method(dropouts, monitoring, analysis)
+  if branch is some(name) { details.push(branch_line(name)) }
   "{headline(analysis)}.\n{details.join("\n")}"
 }
