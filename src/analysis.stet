@@ -1,5 +1,5 @@
 // Decides whether a record has a rhythm.
-import random
+import random { Rng }
 import ./beat { Beat, Record }
 import ./bursts { Bursts }
 import ./folding { Peak, Range, Search }
@@ -52,11 +52,18 @@ pub fn Analysis.score_to_beat(self) -> Score {
   @shuffle_scores.max() else panic("there are shuffles")
 }
 
-// True if `analyze` would take more than about 20 seconds on four cores.
-pub fn is_slow(dropouts: [Time], monitoring: Monitoring, settings: Settings) -> Bool {
+// Roughly how many steps `analyze` takes.
+pub fn work(dropouts: [Time], monitoring: Monitoring, settings: Settings) -> F64 {
   bursts = settings.bursts(dropouts, monitoring)
   search = Search { monitoring: bursts.log.monitoring, range: settings.range }
-  search.work(settings.shuffles, bursts.starts.size) > 5e10
+  search.work(settings.shuffles, bursts.starts.size)
+}
+
+// This much work takes about 20 seconds on four cores.
+pub const slow_work = 5e10
+
+pub fn is_slow(dropouts: [Time], monitoring: Monitoring, settings: Settings) -> Bool {
+  work(dropouts, monitoring, settings) > slow_work
 }
 
 // Gaps in the monitoring give a true period look-alikes, which a coarse fold can't tell from it. So
@@ -84,6 +91,33 @@ fn fit_rhythm(bursts: Bursts, rough: Beat, settings: Settings, to_beat: Score) -
   Rhythm.of(spacing.true_spacing(bursts.record(), rough, settings.burst_gap(), to_beat), bursts)
 }
 
+// Each shuffle gets the same search, so it has as many chances to be lucky as the record had.
+fn score_shuffles(bursts: Bursts, settings: Settings, edit rng: Rng) -> List<Score> {
+  claim result.size == settings.shuffles
+
+  (monitoring, count) = (bursts.log.monitoring, bursts.starts.size)
+  var records = List<List<Time>>()
+  for _ in 0..settings.shuffles {
+    records.push(shuffles.scatter(count, monitoring, bursts.gap, bursts.log.tick, edit rng))
+  }
+
+  Search { monitoring, range: settings.range, resolution: settings.resolution }.best_scores(records)
+}
+
+// The scores of more shuffles like those of `analyze`, which draws its own from stream 0.
+pub fn fresh_scores(
+  dropouts: [Time],
+  monitoring: Monitoring,
+  settings: Settings,
+  stream: Int,
+) -> List<Score> uses nothing {
+  require stream > 0
+  claim result.size == settings.shuffles
+
+  var rng = random.stream(settings.seed, stream)
+  score_shuffles(settings.bursts(dropouts, monitoring), settings, edit rng)
+}
+
 fn analyze_at_resolution(dropouts: [Time], given: Monitoring, settings: Settings) -> Analysis {
   claim result.settings == settings
   claim if result.fit is some(fit) { fit.is_from(settings.bursts(dropouts, given)) }
@@ -97,14 +131,7 @@ fn analyze_at_resolution(dropouts: [Time], given: Monitoring, settings: Settings
   peaks = curve.filter_map(peak => peak)
   best = peaks.max_by(peak => peak.score)
 
-  // Each shuffle gets the same search, so it has as many chances to be lucky as the record had.
-  var records = List<List<Time>>()
-  for _ in 0..settings.shuffles {
-    records.push(shuffles.scatter(starts.size, monitoring, bursts.gap, bursts.log.tick, edit rng))
-  }
-
-  shuffle_scores = search.best_scores(records)
-
+  shuffle_scores = score_shuffles(bursts, settings, edit rng)
   to_beat = shuffle_scores.max() else panic("there are shuffles")
   var fit: Rhythm? = none
   if best is some(peak) and peak.score > to_beat {
