@@ -37,6 +37,12 @@ pub fn evidence(analysis: Analysis) -> List<Text> {
   ]
 }
 
+// A line on the dropouts that nobody was monitoring, if there are any.
+pub fn not_scored(dropouts: [Time], monitoring: Monitoring) -> List<Text> {
+  strays = dropouts.count(time => monitoring.reading_at(time) is none)
+  if strays > 0 { ["Not scored: {strays} outside the monitored spans."] } else { [] }
+}
+
 // What was searched, and how.
 pub fn method(dropouts: [Time], monitoring: Monitoring, analysis: Analysis) -> List<Text> {
   settings = analysis.settings
@@ -48,18 +54,13 @@ pub fn method(dropouts: [Time], monitoring: Monitoring, analysis: Analysis) -> L
   longest = words.duration(settings.range.longest)
   resolution = words.duration(settings.resolution, 1)
   seed = "seed {settings.seed}"
-  var lines: List<Text> = [
+  lines: List<Text> = [
     "Monitoring began at {words.timestamp(monitoring.extent().first)}.",
     "{counted} in {bursts}, with {monitored} monitored out of {extent}.",
     "Tried periods from {shortest} to {longest}, with times good to {resolution} and {seed}.",
   ]
 
-  strays = dropouts.count(time => monitoring.reading_at(time) is none)
-  if strays > 0 {
-    lines.push("Not scored: {strays} outside the monitored spans.")
-  }
-
-  lines
+  lines + not_scored(dropouts, monitoring)
 }
 
 // The last line of details, for a branch that was asked for by name.

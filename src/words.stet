@@ -4,9 +4,11 @@ import ./monitoring { Time }
 
 const units: [(Int, Str); 3] = [(86_400_000, "d"), (3_600_000, "h"), (60_000, "m")]
 
+fn nearest(ms: Int, step: Int) -> Int { (ms + step / 2) / step * step }
+
 // Writes milliseconds as "1h 37m 12.5s", rounded to a multiple of `step`.
 pub fn duration(ms: Int, step: Int = 1000) -> Text {
-  var left = (ms + step / 2) / step * step, parts = List<Text>()
+  var left = nearest(ms, step), parts = List<Text>()
   for (size, symbol) in units {
     if left >= size { parts.push("{left / size}{symbol}") }
     left %= size
@@ -21,11 +23,13 @@ expect duration(86_399_600) == "1d"
 expect duration(90_005_000) == "1d 1h 5s"
 expect duration(0) == "0s"
 
-// Writes a measured length, with fewer decimals the longer it is.
-pub fn period(ms: F64) -> Text {
+// A measured length as it's written, with fewer decimals the longer it is.
+pub fn rounded(ms: F64) -> Int {
   whole = ms.round().to_int() else panic("a period is finite")
-  duration(whole, if whole < 60_000 { 10 } else if whole < 86_400_000 { 100 } else { 1000 })
+  nearest(whole, if whole < 60_000 { 10 } else if whole < 86_400_000 { 100 } else { 1000 })
 }
+
+pub fn period(ms: F64) -> Text { duration(rounded(ms), 1) }
 
 expect period(1234.6) == "1.24s"
 expect period(599_987.0) == "10m"
