@@ -6,22 +6,28 @@ import ./drawing { Point, number }
 import ./monitoring { Monitoring, Span, Time, is_covered }
 import ./words
 
-const center = Point { x: 470.0, y: 550.0 }
-const inner_radius = 78.0
-const outer_radius = 362.0
+// Where a spiral is drawn, and the radii at which it starts and ends.
+pub data Frame { center: Point, inner: F64, outer: F64 }
+
+const full_size = Frame { center: Point { x: 470.0, y: 550.0 }, inner: 78.0, outer: 362.0 }
 
 // Turns that are closer than this are drawn touching, since a seam between them would only shimmer.
 const finest_pitch = 4.0
 
 // The beat points straight up. `logged` covers the spans and every dropout, but there's only room
 // for `shown` between the middle and the rim. So what lies outside `near` may be squeezed.
-pub type Spiral { beat: Beat, near: Span, shown: Span, logged: Span }
+pub type Spiral { frame: Frame, beat: Beat, near: Span, shown: Span, logged: Span }
 
 fn widen(span: Span, margin: Int, limit: Span) -> Span {
   Span { first: max(span.first - margin, limit.first), last: min(span.last + margin, limit.last) }
 }
 
-pub fn Spiral.new(beat: Beat, dropouts: [Time], monitoring: Monitoring) -> Spiral {
+pub fn Spiral.new(
+  beat: Beat,
+  dropouts: [Time],
+  monitoring: Monitoring,
+  frame: Frame = full_size,
+) -> Spiral {
   extent = monitoring.extent()
   var logged = extent
   for time in dropouts {
@@ -31,7 +37,7 @@ pub fn Spiral.new(beat: Beat, dropouts: [Time], monitoring: Monitoring) -> Spira
   // A quarter of the record is half of the longest turn, so no squeezed dot lands on the band.
   near = widen(extent, extent.length() / 4, logged)
   shown = widen(extent, extent.length() / 2, logged)
-  Spiral { beat, near, shown, logged }
+  Spiral { frame, beat, near, shown, logged }
 }
 
 pub fn Spiral.is_to_scale(self) -> Bool { @shown == @logged }
@@ -55,31 +61,31 @@ fn Spiral.turns_at(self, time: Int) -> F64 { (F64(time) - @beat.anchor) / @beat.
 
 // How far the spiral moves outward in one turn.
 fn Spiral.pitch(self) -> F64 {
-  (outer_radius - inner_radius) * @beat.period / F64(@shown.length())
+  (@frame.outer - @frame.inner) * @beat.period / F64(@shown.length())
 }
 
 fn Spiral.radius(self, turns: F64) -> F64 {
-  inner_radius + (turns - @turns_at(@shown.first)) * @pitch()
+  @frame.inner + (turns - @turns_at(@shown.first)) * @pitch()
 }
 
-fn polar(turns: F64, radius: F64) -> Point {
-  angle = tau * (turns - turns.floor())
+fn Spiral.polar(self, turns: F64, radius: F64) -> Point {
+  (center, angle) = (@frame.center, tau * (turns - turns.floor()))
   Point { x: center.x + radius * angle.sin(), y: center.y - radius * angle.cos() }
 }
 
 fn Spiral.place(self, time: Time) -> Point {
-  polar(@turns_at(time), @radius(@turns_at(@squeeze(time))))
+  @polar(@turns_at(time), @radius(@turns_at(@squeeze(time))))
 }
 
 // A path along the spiral, `outward` of its middle, that begins with `command`.
 fn Spiral.edge(self, command: Str, from: F64, to: F64, outward: F64) -> Text {
   arcs = ((to - from).abs() * 24.0).ceil().to_int_clamped(1)
   sweep = Int(to > from)
-  var steps = "{command}{polar(from, @radius(from) + outward).pair()}"
+  var steps = "{command}{@polar(from, @radius(from) + outward).pair()}"
   for arc in 1..=arcs {
     turns = from + (to - from) * F64(arc) / F64(arcs)
     radius = @radius(turns) + outward
-    steps.add("A{number(radius)} {number(radius)} 0 0 {sweep} {polar(turns, radius).pair()}")
+    steps.add("A{number(radius)} {number(radius)} 0 0 {sweep} {@polar(turns, radius).pair()}")
   }
 
   steps
@@ -159,7 +165,7 @@ fn marks(dropouts: [Time], monitoring: Monitoring, repeats: [Time]) -> List<Mark
 
 // Ticks around the rim for the time since the top, and the length of a turn in the middle.
 fn Spiral.dial(self, is_rhythm: Bool) -> List<Html> {
-  rim = outer_radius + 16.0
+  (center, rim) = (@frame.center, @frame.outer + 16.0)
   var parts: List<Html> = [
     drawing.label(Point { ..center, y: center.y - 8.0 }, "note middle", "one turn"),
     drawing.label(
@@ -182,18 +188,22 @@ fn Spiral.dial(self, is_rhythm: Bool) -> List<Html> {
       "0"
     }
 
-    parts.push(drawing.line(polar(turns, rim), polar(turns, rim + 7.0), "axis"))
+    parts.push(drawing.line(@polar(turns, rim), @polar(turns, rim + 7.0), "axis"))
 
     // A label is wider than it's tall, so it needs more room at the sides.
-    at = polar(turns, rim + 20.0 + 18.0 * (tau * turns).sin().abs())
+    at = @polar(turns, rim + 20.0 + 18.0 * (tau * turns).sin().abs())
     parts.push(drawing.label(Point { ..at, y: at.y + 4.0 }, "note middle", text))
   }
 
   parts
 }
 
+pub fn Spiral.track(self, monitoring: Monitoring) -> Html {
+  drawing.path("monitored", monitoring.spans.map(span => @band(span)).join("\n"))
+}
+
 // There are no `repeats` unless there's a rhythm.
-pub fn Spiral.draw(self, dropouts: [Time], monitoring: Monitoring, repeats: [Time]) -> Html {
+pub fn Spiral.dots(self, dropouts: [Time], monitoring: Monitoring, repeats: [Time]) -> List<Html> {
   proved require are_among(repeats, dropouts)
   claim marks.calls.size == 1
   claim before marks(marked, track, picked) {
@@ -205,12 +215,23 @@ pub fn Spiral.draw(self, dropouts: [Time], monitoring: Monitoring, repeats: [Tim
     any time in dropouts { identical(at, @place(time)) }
   }
 
-  track = drawing.path("monitored", monitoring.spans.map(span => @band(span)).join("\n"))
-  size = (48.0 / F64(dropouts.size).sqrt()).clamp(1.1, 5.0)
-  dots = marks(dropouts, monitoring, repeats).map(mark => {
+  size = (48.0 * @frame.outer / full_size.outer / F64(dropouts.size).sqrt()).clamp(1.1, 5.0)
+  marks(dropouts, monitoring, repeats).map(mark => {
     drawing.dot(@place(mark.time), size, mark.kind.class, words.timestamp(mark.time))
   })
+}
 
+pub fn Spiral.draw(self, dropouts: [Time], monitoring: Monitoring, repeats: [Time]) -> Html {
+  proved require are_among(repeats, dropouts)
+  claim Spiral.dots.calls.size == 1
+  claim before Spiral.dots(wound, drawn, track, picked) {
+    identical(wound, self)
+      and drawn == dropouts
+      and track.spans == monitoring.spans
+      and picked == repeats
+  }
+
+  (track, dots) = (@track(monitoring), @dots(dropouts, monitoring, repeats))
   dial = @dial(is_rhythm: not repeats.is_empty())
   "<g id='track'>{track}</g>\n<g id='dial'>{dial}</g>\n<g id='dropouts'>{dots}</g>\n"
 }

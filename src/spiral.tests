@@ -5,7 +5,7 @@ const hundred = Beat { anchor: 0.0, period: 100.0, columns: 10 }
 test "time runs clockwise from the top, and outward" {
   spiral = Spiral.new(hundred, [], monitored([(0, 399)]))
   places = [0, 25, 100, 350].map(time => {
-    polar(spiral.turns_at(time), spiral.radius(spiral.turns_at(time))).pair()
+    spiral.polar(spiral.turns_at(time), spiral.radius(spiral.turns_at(time))).pair()
   })
 
   expect places == ["470 472", "565.75 550", "470 401", "470 876.5"]
@@ -25,15 +25,15 @@ test "each dropout has one dot, inside the rim" (dropouts: List<Time>) {
   expect spiral.draw(dropouts, monitoring, dropouts.first_items(1)).text().count("<circle")
     == dropouts.size
   for time in dropouts {
-    expect inner_radius
+    expect full_size.inner
       <= spiral.radius(spiral.turns_at(spiral.squeeze(time)))
-      <= outer_radius + 0.01
+      <= full_size.outer + 0.01
   }
 }
 
 fn Spiral.distance(self, time: Time) -> F64 {
   at = @place(time)
-  (at.x - center.x).hypot(at.y - center.y)
+  (at.x - full_size.center.x).hypot(at.y - full_size.center.y)
 }
 
 test "a dropout that's stamped 1970 leaves room to see a week in 2026" {
@@ -50,11 +50,18 @@ test "wherever the dropouts are, the spans get half of the spiral, and time runs
 ) {
   (first, last) = (Int(start), Int(start) + 2000 + length)
   spiral = Spiral.new(hundred, dropouts, monitored([(first, last)]))
-  expect spiral.distance(last) - spiral.distance(first) > 0.499 * (outer_radius - inner_radius)
+  expect spiral.distance(last) - spiral.distance(first)
+    > 0.499 * (full_size.outer - full_size.inner)
 
   distances = (dropouts + [first, last]).sorted().map(time => spiral.distance(time))
   for at, distance in distances {
-    inside = if at == 0 { inner_radius } else { distances[at - 1] }
-    expect inside - 0.001 <= distance <= outer_radius + 0.001
+    inside = if at == 0 { full_size.inner } else { distances[at - 1] }
+    expect inside - 0.001 <= distance <= full_size.outer + 0.001
   }
+}
+
+test "a spiral keeps to the frame that it's given" {
+  frame = Frame { center: Point { x: 50.0, y: 60.0 }, inner: 10.0, outer: 30.0 }
+  spiral = Spiral.new(hundred, [], monitored([(0, 399)]), frame)
+  expect [0, 250].map(time => spiral.place(time).pair()) == ["50 50", "50 82.5"]
 }
