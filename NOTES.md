@@ -71,7 +71,7 @@
   dropout. In a polled log that goes by the tick, and the summary's "within" is widened to reach any
   red dot that was stamped outside the window.
 - With no rhythm, the spiral is wound at the best trial period, and the legend says so.
-- Above about 70 turns, the turns are drawn touching, and a short gap is a hairline.
+- Above about 70 turns, or 30 in a panel, they're drawn touching, and a short gap is a hairline.
 - The caution on polling rounds the fitted period, and not the headline's tenths of a second. A half
   rounds up.
 - An option counts as given even at its default, so `--burst 2m` silences the caution on bursts.
@@ -84,6 +84,6 @@
 - Both files are checked in full, even with `--branch`. A time or a span that can't be read is
   reported before a missing or empty name, and the dropouts' file before the spans'.
 - A span with a name needs its commas. A name's case, and the spaces inside it, are kept.
-- A doubtful branch's spiral is wound at its best trial period, whose length isn't given. One that's
-  too short is wound at half of its record, and has no score plot.
+- A panel with no rhythm, or a doubtful one, is wound at its best trial period, whose length isn't
+  given. A branch that's too short is wound at half of its record, and has no score plot.
 - The panels go across and then down, in two columns, or in one if a line is too long for that.

@@ -1,4 +1,4 @@
-// Lays out the whole picture.
+// Lays out the whole picture of one record.
 import markup
 import ./analysis { Analysis }
 import ./beat { Beat, fewest_columns }
@@ -8,11 +8,10 @@ import ./score_plot
 import ./spiral { Kind, Spiral }
 import ./summary
 
-const style: Html = embed "style.html"
+pub const style: Html = embed "style.html"
 
 // With no rhythm, the spiral shows how little the best trial has to offer.
-fn winding(analysis: Analysis, start: Time) -> Beat {
-  if analysis.rhythm() is some(rhythm) { return rhythm.beat }
+pub fn trial_winding(analysis: Analysis, start: Time) -> Beat {
   if analysis.best is some(peak) { return Beat.of(peak) }
   range = analysis.settings.range
   Beat {
@@ -22,12 +21,28 @@ fn winding(analysis: Analysis, start: Time) -> Beat {
   }
 }
 
-const line_height = 21.0
+pub const line_height = 21.0
 
-fn paragraph(top: Point, class: Str, lines: [Text]) -> List<Html> {
+pub fn paragraph(top: Point, class: Str, lines: [Text]) -> List<Html> {
   List.filled_by(lines.size, i => {
     drawing.label(Point { ..top, y: top.y + line_height * F64(i) }, class, lines[i])
   })
+}
+
+// Each line of a legend starts at `at`, on its baseline.
+pub fn band_key(at: Point) -> List<Html> {
+  [
+    drawing.path("monitored", "M{at.x} {at.y - 11.0}h18v12h-18Z"),
+    drawing.label(Point { ..at, x: at.x + 28.0 }, "key", "monitored, and blank where it wasn't"),
+  ]
+}
+
+// This isn't a <circle>, so that the file has exactly one of those for each dropout.
+pub fn dot_key(at: Point, kind: Kind) -> List<Html> {
+  [
+    drawing.path(kind.class, "M{at.x + 4.0} {at.y - 5.0}a5 5 0 0 0 10 0a5 5 0 0 0 -10 0Z"),
+    drawing.label(Point { ..at, x: at.x + 28.0 }, "key", kind.meaning),
+  ]
 }
 
 // Explains the band, and the kinds of dot that the spiral has.
@@ -49,23 +64,14 @@ fn legend(analysis: Analysis, spiral: Spiral, has_strays: Bool) -> List<Html> {
       "note",
       "Time runs clockwise, from the middle outward.{scale}",
     ),
-    drawing.path("monitored", "M{x} {y + 42.0}h18v12h-18Z"),
-    drawing.label(
-      Point { x: x + 28.0, y: y + 53.0 },
-      "key",
-      "monitored, and blank where it wasn't",
-    ),
   ]
 
+  parts += band_key(Point { x, y: y + 53.0 })
   var kinds: List<Kind> = [:other]
   if analysis.rhythm() is not none { kinds.push(:repeat) }
   if has_strays { kinds.push(:stray) }
   for index, kind in kinds {
-    row = y + 77.0 + 24.0 * F64(index)
-
-    // This isn't a <circle>, so that the file has exactly one of those for each dropout.
-    parts.push(drawing.path(kind.class, "M{x + 4.0} {row - 5.0}a5 5 0 0 0 10 0a5 5 0 0 0 -10 0Z"))
-    parts.push(drawing.label(Point { x: x + 28.0, y: row }, "key", kind.meaning))
+    parts += dot_key(Point { x, y: y + 77.0 + 24.0 * F64(index) }, kind)
   }
 
   parts
@@ -104,7 +110,8 @@ pub fn svg(
   }
 
   headline = summary.headline(analysis)
-  spiral = Spiral.new(winding(analysis, monitoring.extent().first), dropouts, monitoring)
+  beat = analysis.rhythm()?.beat else trial_winding(analysis, monitoring.extent().first)
+  spiral = Spiral.new(beat, dropouts, monitoring)
   has_strays = dropouts.any(time => monitoring.reading_at(time) is none)
   method = summary.method(dropouts, monitoring, analysis)
   repeats = analysis.rhythm()?.times() else []

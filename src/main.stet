@@ -8,9 +8,12 @@ import ./cautions { Given }
 import ./chart
 import ./folding { Range }
 import ./input
+import ./listing
 import ./monitoring { Monitoring, Time }
+import ./overview
 import ./polling
 import ./summary
+import ./survey { Job }
 import ./words
 
 type Period = Duration where it >= 1s, "has to be at least 1s"
@@ -42,6 +45,7 @@ Options is cli.Cli {
   resolution as "--resolution TIME"
 }
 
+data TooShort { shortest: Int }
 data Failure { exit_code: u8, message: Text }
 
 const bad_input: u8 = 1
@@ -85,11 +89,7 @@ fn choose_settings(options: Options, dropouts: [Time], monitoring: Monitoring) -
   usual = min(600_000, min(length / 100, longest / 4))
   fitting = min(max(usual, 2 * resolution), longest)
   shortest = options.shortest.map(period => period.ms()) else max(fitting, 1000)
-  if shortest > length / 2 {
-    message = "the record is too short for three repeats {words.duration(shortest)} apart"
-    fail Failure { exit_code: bad_input, message }
-  }
-
+  if shortest > length / 2 { fail TooShort { shortest } }
   if shortest > longest {
     fail Failure { exit_code: cannot_start, message: "--shortest is above --longest" }
   }
@@ -111,6 +111,18 @@ fn check_not_input(out: Path, input_file: Path) {
 
   if is_input {
     fail Failure { exit_code: cannot_start, message: "--out is an input" }
+  }
+}
+
+const slow_warning = "spiral: this will take a while. Raise --shortest to speed it up."
+
+fn Options.given(self) -> Given {
+  Given { resolution: @resolution is not none, burst: @burst is not none }
+}
+
+fn save_chart(options: Options, picture: Str) {
+  io.save_or_print(options.out?.path(), add => add(picture)) catch e {
+    fail Failure { exit_code: cannot_write, message: "{e}" }
   }
 }
 
@@ -146,20 +158,33 @@ fn report_alone(options: Options, files: Files) {
 
   Branch { dropouts, monitoring } = files.branch(options.branch)
     else fail Failure { exit_code: bad_input, message: "there are no monitored spans" }
-  settings = choose_settings(options, dropouts, monitoring)
-  if analysis.is_slow(dropouts, monitoring, settings) {
-    io.print_error("spiral: this will take a while. Raise --shortest to speed it up.")
+  settings = choose_settings(options, dropouts, monitoring) catch TooShort(short) {
+    message = "the record is too short for three repeats {words.duration(short.shortest)} apart"
+    fail Failure { exit_code: bad_input, message }
   }
 
+  if analysis.is_slow(dropouts, monitoring, settings) { io.print_error(slow_warning) }
   found = analysis.analyze(dropouts, monitoring, settings)
-  given = Given { resolution: options.resolution is not none, burst: options.burst is not none }
-  doubts = cautions.lines(dropouts, monitoring, found, given)
-  picture = chart.svg(dropouts, monitoring, found, doubts, options.branch)
-  io.save_or_print(options.out?.path(), add => add(picture)) catch e {
-    fail Failure { exit_code: cannot_write, message: "{e}" }
+  doubts = cautions.lines(dropouts, monitoring, found, options.given())
+  save_chart(options, chart.svg(dropouts, monitoring, found, doubts, options.branch))
+  io.print_error(summary.text(dropouts, monitoring, found, doubts, options.branch))
+}
+
+fn job_for(options: Options, files: Files, name: Text) -> Job {
+  branch = files.branch(name) else panic("every branch has a span")
+  settings = choose_settings(options, branch.dropouts, branch.monitoring) catch TooShort(_) {
+    return Job { name, branch, settings: none }
   }
 
-  io.print_error(summary.text(dropouts, monitoring, found, doubts, options.branch))
+  Job { name, branch, settings }
+}
+
+fn report_branches(options: Options, files: Files) {
+  jobs = files.names().map(name => job_for(options, files, name))
+  if survey.is_slow(jobs) { io.print_error(slow_warning) }
+  findings = listing.ordered(survey.search(jobs))
+  save_chart(options, overview.svg(findings, options.given()))
+  io.print_error(listing.text(findings, options.given()))
 }
 
 fn run(options: Options) {
@@ -175,10 +200,10 @@ fn run(options: Options) {
   }
 
   if options.branch is none and not names.is_empty() {
-    fail Failure { exit_code: cannot_start, message: "choose a branch with --branch" }
+    report_branches(options, files)
+  } else {
+    report_alone(options, files)
   }
-
-  report_alone(options, files)
 }
 
 fn main() -> u8 {

@@ -158,3 +158,28 @@ test "a missing or empty name is refused, and so is a branch with no span" with 
     expect run_command("log leeds") == refusal(1, "there are no monitored spans for \"York\"")
   })
 }
+
+test "a log with names gets a line and a panel for each branch" with scenarios {
+  with_tool(() => {
+    write_file("own", "0,3600,Leeds\n7200,10800,Leeds\n0,200,York\n0,10800,<Bath> & \u{1}\n")
+    result = run_command("log own {quick}")
+    expect result.exit_code == 0 and result.stderr == """
+      Branches with a rhythm: 1 of 3.
+      Leeds: every 6m 47s, 18 of 18 monitored repeats.
+      <Bath> & \\x01: no rhythm.
+      York: too short to search.
+        Not scored: 2 outside the monitored spans.
+
+      """
+
+    panels = result.stdout.split_text("class='panel'").list()[1..]
+    expect panels.map(panel => (panel.count("<circle"), panel.count("class='bar'")))
+      == [(18, 1), (0, 1), (3, 0)]
+    expect panels[1].contains(">&lt;Bath&gt; &amp; \u{fffd}: no rhythm.<")
+    expect run_command("log own {quick} --branch York")
+      == refusal(1, "the record is too short for three repeats 5m apart")
+    expect run_command("log own --shortest 1h --longest 5m")
+      == refusal(2, "--shortest is above --longest")
+    expect run_command("log own {quick} -o nowhere/chart.svg").exit_code == 3
+  })
+}

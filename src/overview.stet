@@ -1,0 +1,132 @@
+// Lays out the picture of a log with branches, which has a panel for each.
+import markup
+import ./beat { Beat, fewest_columns }
+import ./cautions { Given }
+import ./chart { line_height, paragraph }
+import ./drawing { Point }
+import ./listing
+import ./score_plot
+import ./spiral { Kind, Spiral }
+import ./survey { Finding }
+
+const margin = 40.0
+const header_height = 150.0
+const page_width = 1600.0
+
+// A panel has its lines, and then a body with the spiral on the left and the plot on the right.
+const least_width = 800.0
+const body_height = 400.0
+
+const spiral_frame = spiral.Frame {
+  center: Point { x: 205.0, y: 170.0 },
+  inner: 26.0,
+  outer: 150.0,
+}
+
+const plot_frame = score_plot.Frame { left: 450.0, right: 740.0, top: 50.0, bottom: 310.0 }
+
+// The beat that a branch's spiral is wound at, and the caption that says so. Only a period that's
+// announced is given.
+fn winding(finding: Finding) -> (Beat, Str) {
+  if finding.rhythm() is some(rhythm) { return (rhythm.beat, "Wound at the rhythm's period.") }
+
+  extent = finding.job.branch.monitoring.extent()
+  arbitrary = "Wound at an arbitrary period."
+  alone = finding.alone else {
+    period = F64(extent.length()) / 2.0
+    return (Beat { anchor: F64(extent.first), period, columns: fewest_columns }, arbitrary)
+  }
+
+  trial = "Wound at the best trial period, so any line-up may be luck."
+  (chart.trial_winding(alone, extent.first), if alone.best is none { arbitrary } else { trial })
+}
+
+fn body(finding: Finding) -> List<Html> {
+  branch = finding.job.branch
+  (beat, caption) = winding(finding)
+  wound = Spiral.new(beat, branch.dropouts, branch.monitoring, spiral_frame)
+  repeats = finding.rhythm()?.times() else []
+  var parts = wound.dots(branch.dropouts, branch.monitoring, repeats)
+  parts.insert(0, wound.track(branch.monitoring))
+
+  var captions: List<Text> = [caption]
+  if not wound.is_to_scale() {
+    captions.push("Long before or after monitoring, time is squeezed.")
+  }
+
+  parts += paragraph(Point { ..spiral_frame.center, y: 356.0 }, "note middle", captions)
+
+  if finding.alone is some(alone) {
+    parts += score_plot.draw_in(plot_frame, alone, finding.bar, finding.rhythm()?.beat.period)
+  }
+
+  parts
+}
+
+// The branch's lines from the summary.
+fn lines(finding: Finding, given: Given) -> List<Html> {
+  cautions = listing.cautions_for(finding, given)
+  under = Point { x: margin + 16.0, y: 28.0 + line_height }
+  last = Point { ..under, y: under.y + line_height * F64(cautions.size) }
+  [drawing.label(Point { x: margin, y: 28.0 }, "heading", listing.line(finding))]
+    + paragraph(under, "caution", cautions)
+    + paragraph(last, "evidence", listing.not_scored(finding))
+}
+
+// Explains the band, the bar, and the kinds of dot that the panels have.
+fn legend(findings: [Finding]) -> List<Html> {
+  y = 88.0
+  var parts = chart.band_key(Point { x: margin, y }) + chart.dot_key(Point { x: 370.0, y }, :other)
+  var kinds = List<Kind>()
+  if findings.any(finding => finding.rhythm() is not none) { kinds.push(:repeat) }
+  if findings.any(finding => not listing.not_scored(finding).is_empty()) { kinds.push(:stray) }
+  for index, kind in kinds {
+    parts += chart.dot_key(Point { x: 490.0 + 360.0 * F64(index), y }, kind)
+  }
+
+  parts + paragraph(Point { x: margin, y: y + 24.0 }, "note", [
+    "Time runs clockwise, from the middle outward. {score_plot.scales}",
+    "A rhythm has to clear the bar, which is as high as luck reached in any branch's shuffles.",
+  ])
+}
+
+// The picture has a size of its own, or a browser would shrink many panels to fit its window.
+pub fn svg(findings: [Finding], given: Given) -> Text uses nothing {
+  var panel_width = least_width
+  for finding in findings {
+    room = drawing.room_for(listing.line(finding), 15.0).ceil()
+    panel_width = max(panel_width, margin + room + 10.0)
+  }
+
+  columns = if panel_width > least_width { 1 } else { 2 }
+  width = max(page_width, panel_width)
+  var panels = List<Html>(), top = header_height
+  for row in findings.chunks(columns) {
+    headers = row.map(finding => lines(finding, given))
+    most_lines = headers.map(header => header.size).max() else panic("a row has a panel")
+    drop = 20.0 + line_height * F64(most_lines)
+    panels.push(drawing.path("axis", "M{margin} {top}H{width - margin}"))
+    for column, finding in row {
+      panels.push("""
+        <g class='panel' transform='translate({F64(column) * panel_width} {top})' xml:space='preserve'>
+        {headers[column]}<g transform='translate(0 {drop})'>
+        {body(finding)}</g></g>
+
+        """)
+    }
+
+    top += drop + body_height
+  }
+
+  headline = listing.headline(findings)
+  picture: Html = """
+    <svg xmlns="http://www.w3.org/2000/svg" viewBox="0 0 {width} {top}" width="{width}" height="{top}" role="img">
+    <title>{headline}</title>
+    {chart.style}<rect width="{width}" height="{top}" fill="white"/>
+    {drawing.label(Point { x: margin, y: 56.0 }, "title", headline)}
+    {legend(findings)}
+    {panels}</svg>
+
+    """
+  picture.xml()
+}
