@@ -1,0 +1,278 @@
+#!/usr/bin/env python3
+# Runs the built program on logs with branches, and reads each panel of the chart back. Times are in
+# seconds after START.
+import cmath, datetime, math, os, random, re, subprocess
+import xml.etree.ElementTree as xml
+
+SVG = "{http://www.w3.org/2000/svg}"
+START, DAY = 1772409600, 86400
+CENTER, INNER, OUTER = complex(205, 170), 26, 150
+
+
+def stamp(time):
+    return f"{datetime.datetime.fromtimestamp(START + time, datetime.timezone.utc):%FT%TZ}"
+
+
+def run(dropouts, spans, *options):
+    for name, lines in [("dropouts.txt", dropouts), ("spans.txt", spans)]:
+        with open(name, "w", encoding="utf-8") as file:
+            file.writelines(line + "\n" for line in lines)
+    command = [os.environ["PROGRAM"], "dropouts.txt", "spans.txt", *options]
+    return subprocess.run(command, capture_output=True, encoding="utf-8")
+
+
+# A log has each branch's times. A span is its start, its end and what follows them on its line.
+def search(log, spans, *options):
+    dropouts = sorted(f"{stamp(time)},{name}" for name in log for time in log[name])
+    result = run(dropouts, [f"{stamp(a)},{stamp(b)}{rest}" for a, b, rest in spans], *options)
+    assert result.returncode == 0, result.stderr
+    return result.stderr, xml.fromstring(result.stdout)
+
+
+def dots_of(picture):
+    dots = sorted((dot[0].text, dot.get("class")) for dot in picture.iter(SVG + "circle"))
+    return {kind: [at for at, its in dots if its == kind] for kind in ["other", "stray", "repeat"]}
+
+
+def shift_of(group):
+    return complex(*map(float, re.findall(r"[\d.]+", group.get("transform"))))
+
+
+# Checks that the panels have the summary's lines in its order, and that none reaches into another.
+def check_layout(summary, picture):
+    panels = picture.findall(SVG + "g[@class='panel']")
+    lines = [text.text for panel in panels for text in panel.findall(SVG + "text")]
+    told = [line.strip() for line in summary.splitlines()]
+    assert [picture.find(SVG + "text").text + "."] + lines == told, lines
+
+    width, height = float(picture.get("width")), float(picture.get("height"))
+    assert picture.get("viewBox") == f"0 0 {width:g} {height:g}"
+    corners = [shift_of(panel) for panel in panels]
+    assert corners == sorted(set(corners), key=lambda at: (at.imag, at.real))
+    for panel, at in zip(panels, corners):
+        right = min([c.real for c in corners if c.real > at.real] + [width])
+        bottom = min([c.imag for c in corners if c.imag > at.imag] + [height])
+        header, body = panel.findall(SVG + "text"), shift_of(panel.find(SVG + "g"))
+        assert float(header[-1].get("y")) + 10 < body.imag and at.imag + body.imag + 380 < bottom
+
+        # A bold W is 14.2 pixels wide.
+        assert at.real + max(780, 40 + 14.2 * header[0].text.count("W")) < right
+    return panels
+
+
+# Checks the summary, and that each panel has what its branch gets from files of its own.
+def check(log, spans, expected, *options):
+    summary, picture = search(log, spans, *options)
+    assert summary == expected, summary
+    panels = check_layout(summary, picture)
+    assert len(list(picture.iter(SVG + "circle"))) == sum(map(len, log.values()))
+    for panel in panels:
+        name, verdict = panel[0].text.rsplit(": ", 1)
+        times, dots = log.get(name, []), dots_of(panel)
+        own = [(a, b) for a, b, rest in spans if rest == "," + name or not rest.startswith(",")]
+        seen = [time for time in times if any(a <= time <= b for a, b in own)]
+        assert sorted(dots["other"] + dots["repeat"]) == sorted(map(stamp, seen)), name
+        assert dots["stray"] == sorted(stamp(time) for time in times if time not in seen), name
+        check_places(panel, times, own)
+
+        alone = run(map(stamp, times), [f"{stamp(a)},{stamp(b)}" for a, b in own], *options)
+        is_short = verdict == "too short to search."
+        assert alone.returncode == is_short == (panel.find(".//*[@class='bar']") is None), name
+        found = re.match(r"Dropouts repeat (every .*)\.\n(?:.*\n)*?(.* repeats) had", alone.stderr)
+        assert bool(found) == verdict.startswith(("every", "doubtful")), name
+        if verdict.startswith("every"):
+            assert verdict == f"{found[1]}, {found[2]}."
+            assert dots == dots_of(xml.fromstring(alone.stdout)), name
+        else:
+            assert not any("repeat" in part.get("class", "") for part in panel.iter()), name
+
+
+# Time goes outward, the red dots are at the top, and the band has a piece for each stretch.
+def check_places(panel, times, spans):
+    ends = [time for span in spans for time in span]
+    first, last = min(ends + times), max(ends + times)
+    radius = lambda time: INNER + (OUTER - INNER) * (time - first) / (last - first)
+    by_stamp = {stamp(time): time for time in times}
+    is_squeezed = any("squeezed" in text for text in panel.itertext())
+    for dot in panel.iter(SVG + "circle"):
+        at = complex(float(dot.get("cx")), float(dot.get("cy"))) - CENTER
+        assert INNER - 0.02 < abs(at) < OUTER + 0.02
+        assert is_squeezed or abs(abs(at) - radius(by_stamp[dot[0].text])) < 0.02
+        assert dot.get("class") != "repeat" or abs(cmath.phase(at * 1j)) < math.tau / 50
+
+    # A piece's edges are at most 12 pixels from its middle. A parser reads its newline as a space.
+    starts = sorted(start for start, _ in spans if not any(a < start <= b for a, b in spans))
+    stops = sorted(stop for _, stop in spans if not any(a <= stop < b for a, b in spans))
+    pieces = panel.find(".//*[@class='monitored']").get("d").split("Z ")
+    assert len(pieces) == len(starts)
+    for piece, start, stop in zip(pieces, starts, stops):
+        points = re.findall(r"([\d.]+) ([\d.]+)(?=[AZLM]|$)", piece)
+        radii = [abs(complex(float(x), float(y)) - CENTER) for x, y in points]
+        assert is_squeezed or -0.1 < radius(start) - min(radii) < 12.1
+        assert is_squeezed or -0.1 < max(radii) - radius(stop) < 12.1
+
+
+log = {
+    "York": [*range(600, 3 * DAY, 5820)],
+    "Leeds": [time for time in range(3510, 3 * DAY, 5820) if time != 55890],
+    "Derby": [*range(4000, 3 * DAY, 11233), 13593, 65287, 122060, 170124, 203412, 247295],
+    "Bath": [
+        7603, 66963, 93987, 138946, 163289, 170926, 180996, 193959, 194455, 208455, 220292, 220597,
+        241781, 247057,
+    ],
+}
+check(log, [(0, 3 * DAY, "")], """\
+Branches with a rhythm: 3 of 4.
+Leeds: every 1h 37m, 43 of 44 monitored repeats.
+York: every 1h 37m, 45 of 45 monitored repeats.
+Derby: every 3h 7m 13s, 23 of 23 monitored repeats.
+Bath: no rhythm.
+""")
+
+summary, picture = search(log, [(0, 3 * DAY, "")], "--branch", "Leeds")
+assert summary == """\
+Dropouts repeat every 1h 37m.
+43 of 44 monitored repeats had a dropout within 30s.
+The best score, 205.94, beats all 99 shuffled records, whose best is 18.96.
+Monitoring began at 2026-03-02T00:00:00Z.
+43 dropouts in 43 bursts, with 3d monitored out of 3d.
+Tried periods from 10m to 1d 12h, with times good to 1m and seed 1.
+Branch: Leeds.
+""", summary
+assert picture[-1].text == "Branch: Leeds."
+
+log = {
+    "Branch #12": [*range(900, 3 * DAY, 7411)],
+    "Hull, Dock & Quay": [*range(2000, 3 * DAY, 7411)],
+    "Branch #13": [14838, 20558, 32318, 48731, 49906, 61481, 71271, 172877],
+}
+spans = [
+    (0, DAY, " # everyone, on the first day"),
+    (DAY, 3 * DAY, ",Branch #12"),
+    (2 * DAY, 3 * DAY, ",Hull, Dock & Quay"),
+    (DAY, 2 * DAY, ",ayr"),
+]
+check(log, spans, """\
+Branches with a rhythm: 2 of 4.
+Branch #12: every 2h 3m 31s, 35 of 35 monitored repeats.
+Hull, Dock & Quay: every 2h 3m 31s, 23 of 23 monitored repeats.
+  Not scored: 12 outside the monitored spans.
+Branch #13: no rhythm.
+  Not scored: 1 outside the monitored spans.
+ayr: no rhythm.
+""")
+
+log = {
+    "B01": [
+        65319, 87851, 100984, 105087, 152551, 154589, 189380, 235482, 277074, 326265, 340318,
+        345169,
+    ],
+    "B02": [
+        51545, 74030, 102391, 131178, 147594, 181014, 224904, 226596, 259457, 265939, 309235,
+        327739,
+    ],
+    "B03": [
+        8583, 13759, 56287, 73597, 92894, 110133, 118424, 121584, 141247, 162483, 177499, 297596,
+    ],
+    "B04": [
+        37450, 87995, 107117, 121178, 149307, 158277, 186275, 218280, 230772, 269393, 287882,
+        323622,
+    ],
+    "B05": [
+        227, 67120, 121881, 137329, 172941, 181036, 216503, 218006, 256591, 295674, 308722, 339761,
+    ],
+    "B06": [
+        16842, 32142, 44758, 67649, 116838, 167594, 183480, 192939, 199925, 234549, 329302, 334785,
+    ],
+    "B07": [
+        12859, 59606, 66806, 125778, 167386, 182938, 207042, 224924, 231906, 256163, 256469, 305925,
+    ],
+    "B08": [
+        3498, 17394, 35631, 46364, 53192, 108799, 137043, 162660, 175630, 193251, 227104, 294361,
+    ],
+    "B09": [
+        9696, 20848, 52045, 110939, 139054, 212275, 246444, 246870, 274596, 289788, 303238, 327237,
+    ],
+    "B10": [
+        13916, 25936, 76054, 106384, 120812, 143464, 181238, 216575, 251157, 260100, 283546, 310398,
+    ],
+    "B11": [
+        79627, 82435, 105137, 111195, 113270, 157715, 224889, 245638, 258210, 265482, 293631,
+        340885,
+    ],
+    "B12": [
+        2012, 11518, 45431, 147058, 171804, 180828, 216498, 223159, 255169, 257396, 262765, 316816,
+    ],
+    "B13": [
+        3841, 18340, 21078, 30498, 31973, 54001, 121634, 219758, 229191, 262778, 272529, 292569,
+    ],
+    "B14": [
+        9355, 25339, 38400, 64520, 117863, 119721, 132205, 262192, 265441, 300050, 317379, 326333,
+    ],
+    "B15": [
+        64944, 102866, 118443, 172955, 208732, 239685, 249341, 254680, 279390, 281325, 331813,
+        340027,
+    ],
+    "B16": [
+        13360, 34691, 35176, 75457, 75479, 193783, 239318, 242893, 296481, 300515, 326798, 342882,
+    ],
+    "B17": [
+        23414, 38796, 56573, 56998, 94831, 100125, 114718, 123563, 179037, 207169, 210359, 314650,
+    ],
+    "B18": [
+        67496, 87399, 100744, 120111, 148505, 183997, 219158, 236507, 248584, 293563, 305991,
+        324320,
+    ],
+    "B19": [
+        4846, 84793, 110100, 118715, 142501, 191249, 208123, 236169, 241137, 298210, 306265, 334386,
+    ],
+    "B20": [*range(5000, 4 * DAY, 16811)],
+}
+quiet = "".join(f"{name}: no rhythm.\n" for name in log if name not in ["B07", "B20"])
+check(log, [(0, 4 * DAY, "")], """\
+Branches with a rhythm: 1 of 20.
+B20: every 4h 40m 11s, 21 of 21 monitored repeats.
+B07: doubtful, see --branch.
+""" + quiet, "--shortest", "1h")
+
+summary, _ = search(log, [(0, 4 * DAY, "")], "--shortest", "1h", "--branch", "B07")
+assert summary.startswith("Dropouts repeat every 6h 50m 20.2s.\n"), "--branch has no higher bar"
+
+flaps = [3437, 26731, 47730, 56814, 65360, 73264, 106994, 150455]
+log = {
+    "Leeds": [time + again for time in range(400, 2 * DAY, 1800) for again in (0, 21)],
+    "York": [time + again for time in flaps for again in (0, 17, 34)],
+    "Ely": [700],
+    "Bath": [
+        420, 720, 1320, 5520, 16920, 17220, 18720, 33120, 34620, 36420, 38220, 41820, 43320, 43620,
+        47520, 51720, 52020, 53520, 55020, 56520, 69120, 75720, 78420, 79020, 82320, 86820, 88620,
+        94620, 100320, 102120, 108720, 116520, 141420, 153720, 156120, 158220, 161820, 163920,
+    ],
+}
+spans = [(0, 1500 if name == "Ely" else 2 * DAY, "," + name) for name in log]
+check(log, spans, """\
+Branches with a rhythm: 1 of 4.
+Leeds: every 30m, 96 of 96 monitored repeats.
+  If your monitor only checks every 30m, this may be its clock: give --resolution 30m.
+  Many dropouts were merged into bursts. To look for a faster timer, lower --burst.
+Bath: no rhythm.
+Ely: too short to search.
+York: no rhythm.
+  Many dropouts were merged into bursts. To look for a faster timer, lower --burst.
+""", "--shortest", "20m")
+
+leeds, york, span = stamp(3600) + ",Leeds", stamp(19800) + ",York", f"{stamp(0)},{stamp(3 * DAY)}"
+for result, code, message in [
+    (run(["# export", leeds, stamp(7800), york], [span]), 1, "dropouts.txt:3"),
+    (run([leeds, york], [span + ",Leeds"]), 1, "York"),
+    (run([leeds, york], [span], "--branch", "leeds"), 2, '"leeds"'),
+]:
+    assert (result.returncode, result.stdout) == (code, "") and message in result.stderr, result
+
+# Sixty branches keep apart, and so do long names. Some dropouts are far outside their spans.
+rng = random.Random(1)
+for names in [[f"Branch {number}" for number in range(60)], ["W" * 60, "a"], ["W" * 200]]:
+    log = {name: rng.sample(range(-DAY, 2 * DAY), 9) for name in names}
+    summary, picture = search(log, [(0, DAY, "")], "--shortest", "4h")
+    for panel in check_layout(summary, picture):
+        check_places(panel, log[panel[0].text.split(":")[0]], [(0, DAY)])
