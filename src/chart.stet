@@ -84,7 +84,9 @@ fn details(method: [Text], branch: Text?) -> List<Html> {
   if branch is some(name) {
     line = summary.branch_line(name)
     x = (1590.0 - drawing.room_for(line, 13.0)).clamp(680.0, top.x)
-    parts.push(drawing.label(Point { x, y: top.y + line_height * F64(method.size) }, "note", line))
+    parts.push(
+      drawing.verbatim(Point { x, y: top.y + line_height * F64(method.size) }, "note", line)
+    )
   }
 
   parts

@@ -11,6 +11,12 @@ pub fn label(at: Point, class: Str, text: Str) -> Html {
   "<text class='{class}' x='{number(at.x)}' y='{number(at.y)}'>{text}</text>\n"
 }
 
+// A label that keeps its runs of spaces, which may be all that tells two names apart.
+pub fn verbatim(at: Point, class: Str, text: Str) -> Html {
+  (x, y) = (number(at.x), number(at.y))
+  "<text class='{class}' x='{x}' y='{y}' xml:space='preserve'>{text}</text>\n"
+}
+
 // At least as wide as the text is drawn, even in bold. An SVG has no way to measure it.
 pub fn room_for(text: Str, font_size: F64) -> F64 {
   font_size * text.char_list().sum(c => match c {

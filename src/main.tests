@@ -175,7 +175,7 @@ test "a log with names gets a line and a panel for each branch" with scenarios {
     panels = result.stdout.split_text("class='panel'").list()[1..]
     expect panels.map(panel => (panel.count("<circle"), panel.count("class='bar'")))
       == [(18, 1), (0, 1), (3, 0)]
-    expect panels[1].contains(">&lt;Bath&gt; &amp; \u{fffd}: no rhythm.<")
+    expect panels[1].contains("xml:space='preserve'>&lt;Bath&gt; &amp; \u{fffd}: no rhythm.<")
     expect run_command("log own {quick} --branch York")
       == refusal(1, "the record is too short for three repeats 5m apart")
     expect run_command("log own --shortest 1h --longest 5m")

@@ -68,7 +68,7 @@ fn lines(finding: Finding, given: Given) -> List<Html> {
   cautions = listing.cautions_for(finding, given)
   under = Point { x: margin + 16.0, y: 28.0 + line_height }
   last = Point { ..under, y: under.y + line_height * F64(cautions.size) }
-  [drawing.label(Point { x: margin, y: 28.0 }, "heading", listing.line(finding))]
+  [drawing.verbatim(Point { x: margin, y: 28.0 }, "heading", listing.line(finding))]
     + paragraph(under, "caution", cautions)
     + paragraph(last, "evidence", listing.not_scored(finding))
 }
@@ -108,7 +108,7 @@ pub fn svg(findings: [Finding], given: Given) -> Text uses nothing {
     panels.push(drawing.path("axis", "M{margin} {top}H{width - margin}"))
     for column, finding in row {
       panels.push("""
-        <g class='panel' transform='translate({F64(column) * panel_width} {top})' xml:space='preserve'>
+        <g class='panel' transform='translate({F64(column) * panel_width} {top})'>
         {headers[column]}<g transform='translate(0 {drop})'>
         {body(finding)}</g></g>
 
