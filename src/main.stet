@@ -62,6 +62,10 @@ fn load<T: Owned>(path: Path, parse: fn(Str) -> T fails input.BadLine) -> T {
 }
 
 fn load_files(options: Options) -> Files {
+  claim if succeeds {
+    any input.dropouts(_) returned listed { result.dropouts == listed }
+  }
+
   (dropouts, spans) = (options.dropouts.path(), options.spans.path())
   files = Files {
     dropouts: load(dropouts, text => input.dropouts(text)),
@@ -180,6 +184,19 @@ fn job_for(options: Options, files: Files, name: Text) -> Job {
 }
 
 fn report_branches(options: Options, files: Files) {
+  // Each branch is searched once, with its own dropouts.
+  claim before survey.search(searched) {
+    searched.size == files.names().size and every at, job in searched {
+      job.name == files.names()[at]
+        and job.branch.dropouts
+          == files.dropouts.filter(line => line.name == job.name).map(line => line.value)
+    }
+  }
+
+  claim before listing.text(told, _) {
+    any overview.svg(shown, _) returned _ { identical(told, shown) }
+  }
+
   jobs = files.names().map(name => job_for(options, files, name))
   if survey.is_slow(jobs) { io.print_error(slow_warning) }
   findings = listing.ordered(survey.search(jobs))
@@ -188,6 +205,15 @@ fn report_branches(options: Options, files: Files) {
 }
 
 fn run(options: Options) {
+  // Both reports are of the files that were read.
+  claim before report_alone(_, used) {
+    any load_files(_) returned loaded { used == loaded }
+  }
+
+  claim before report_branches(_, used) {
+    any load_files(_) returned loaded { used == loaded }
+  }
+
   if options.out is some(out) {
     check_not_input(out.path(), options.dropouts.path())
     check_not_input(out.path(), options.spans.path())

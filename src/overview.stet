@@ -42,6 +42,14 @@ fn winding(finding: Finding) -> (Beat, Str) {
 }
 
 fn body(finding: Finding) -> List<Html> {
+  // The spiral has just this branch's dropouts, and picks out just the repeats that are announced.
+  claim Spiral.dots.calls.size == 1
+  claim before Spiral.dots(_, drawn, track, picked) {
+    drawn == finding.job.branch.dropouts
+      and track.spans == finding.job.branch.monitoring.spans
+      and picked == (finding.rhythm()?.times() else [])
+  }
+
   branch = finding.job.branch
   (beat, caption) = winding(finding)
   wound = Spiral.new(beat, branch.dropouts, branch.monitoring, spiral_frame)

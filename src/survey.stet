@@ -10,9 +10,26 @@ pub data Job { name: Text, branch: Branch, settings: Settings? }
 
 // `alone` is what the branch gets by itself, and `bar` is what it has to beat among the others.
 pub type Finding { pub readonly job: Job, pub readonly alone: Analysis?, pub readonly bar: Score }
+  claim (@alone is none) == (@job.settings is none)
+  claim if @alone is some(alone) and @job.settings is some(settings) {
+    identical(alone, analysis.analyze(@job.branch.dropouts, @job.branch.monitoring, settings))
+  }
+  claim if @alone is some(alone) { alone.shuffle_scores.all(score => score <= @bar) }
+  claim if @alone is some(alone) and alone.fit is some(fit) {
+    every repeat in fit.repeats { @job.branch.dropouts.has(repeat.time) }
+  }
 
 // What's announced. Both of its scores have to clear the bar, as they had to beat the shuffles.
 pub fn Finding.rhythm(self) -> read Rhythm? {
+  claim (result is not none)
+    == (@alone is some(alone)
+      and alone.fit is some(fit)
+      and alone.best_score() > @bar
+      and fit.score > @bar)
+  claim if result is some(rhythm) {
+    @alone is some(alone) and alone.rhythm() is some(own) and identical(rhythm, own)
+  }
+
   alone = try @alone
   rhythm = try alone.rhythm()
   if alone.best_score() > @bar and rhythm.score > @bar { rhythm } else { none }
@@ -60,6 +77,14 @@ fn Finding.raised(self, luck: F64) -> Finding {
 
 // Has a finding for each job, in the same order.
 pub fn search(jobs: [Job]) -> List<Finding> uses nothing {
+  claim result.size == jobs.size
+  claim every at, finding in result { identical(finding.job, jobs[at]) }
+
+  // With one branch to search, the bar isn't raised.
+  claim if jobs.count(job => job.settings is not none) == 1 {
+    every finding in result { not finding.is_doubtful() }
+  }
+
   findings = jobs.map(job => search_alone(job))
   if not is_bar_raised(jobs) { return findings }
   luck = greatest_luck(findings)
