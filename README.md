@@ -23,6 +23,7 @@ Lines may be in any order, spans may overlap, and `#` starts a comment.
 | Option | Meaning | Default |
 |-|-|-|
 | `-o FILE` | Where to save the SVG | It's printed |
+| `--branch NAME` | The one branch to give in full, as below | Each gets a panel |
 | `--shortest`, `--longest` | The periods to try, as in `90s` or `2d` | 10m, to half the record |
 | `--burst` | Dropouts that are closer than this count as one | 2m |
 | `--resolution` | How often the monitor checks, or what the times are rounded to | Detected, as below |
@@ -31,6 +32,34 @@ Lines may be in any order, spans may overlap, and `#` starts a comment.
 It exits with 0 whether or not there's a rhythm, 1 for input that it can't use, 2 for a bad option
 or an unreadable file, and 3 if the chart can't be written. On four cores, a month with 500 dropouts
 takes 2 seconds, and a year with 2,000 takes 80. Raising `--shortest` cuts that in proportion.
+
+## Branches
+One log can hold many branches, with a dropout as `TIME,NAME` and a span as `START,END,NAME`.
+
+    tmp/main examples/branches.txt examples/spans.txt -o tmp/branches.svg
+
+That draws a panel for each branch, with its own spiral and scores, and prints:
+
+    Branches with a rhythm: 3 of 4.
+    Leeds: every 7h 30m, 27 of 27 monitored repeats.
+    York: every 7h 30m 0.2s, 25 of 27 monitored repeats.
+    Hull, Dock & Quay: every 10h 57m 12.8s, 15 of 17 monitored repeats.
+    Bath: no rhythm.
+
+A name runs to the end of its line, less the spaces around it, so it may hold a `#` or a comma. Case
+matters. A span without a name is for every branch, and a name in either file makes a branch. If
+there are any names, each dropout needs one, and each branch needs a span.
+
+Each branch is searched alone, with its own bursts, polling and defaults. But many branches give
+luck many chances, so a rhythm is only announced if it also clears a higher bar. One that misses it
+is *doubtful*, and gets no period, red dots or caution on polling. Rhythms are listed first, by
+their period, then the doubtful, and then the rest, with any that are too short to search.
+`--branch Leeds` gives the full chart and summary that Leeds would get alone, with no higher bar.
+
+To set the bar, every branch gets as many shuffles again, all of them different. The luckiest of
+those sets it, where luck is measured against what that branch's shuffles usually score. So with 99
+shuffles, about one log in 100 with no timers shows a rhythm, however many branches it has. It takes
+twice as long as searching each alone, which for a week of 40 branches is 45 seconds.
 
 ## Monitors that poll
 A monitor that checks now and then only sees a dropout at one of its *ticks*. The summary's "times
@@ -85,8 +114,8 @@ as likely at one monitored moment as at another. Where monitoring ran for just 2
 10, hours-long storms or spans rounded to the minute let three to six times as many beat 19 shuffles
 as should. In such a case, distrust a score that only just wins.
 
-Only the strongest rhythm is reported. Give each branch a log of its own, since several branches
-with the same timer can make it come out as a half or a third of its period.
+Only the strongest rhythm is reported. Give each branch its name, since several branches with the
+same timer can otherwise make it come out as a half or a third of its period.
 
 The shuffles keep their bursts `--burst` apart, so they can be as regular as a timer that's barely
 longer than that. Such a timer may need a lower `--burst`.
@@ -132,7 +161,14 @@ scores, windows and positions as it's written, so that's only tested.
   count of a quarter. That `--resolution` overrides it is only tested.
 - **The cautions.** Each is raised exactly when its conditions hold, with the one on polling first,
   and the summary and the chart are handed the same ones. Their wording, their place under the
-  headline, and the count of bursts that they rest on are only tested.
+  headline, and the count of bursts that they rest on are only tested. So is handing them to the
+  lines and panels of many branches, where a doubtful one has none on polling.
+- **Branches.** Each name is searched once, with just its own dropouts, and a branch is monitored in
+  just its own spans and those without a name. A rhythm that's announced is the one that its search
+  found alone, and is announced exactly when both of its scores clear the bar. With one branch to
+  search, none is doubtful. A panel's spiral has just its branch's dropouts, and picks out just the
+  announced repeats. The height of the bar, that a branch gets the options that it would get alone,
+  and that each gets one line and one panel, in order, are only tested.
 
 The compiler also checks that the search and the drawing use no clock, file or unseeded randomness.
 
@@ -146,6 +182,10 @@ The compiler also checks that the search and the drawing use no clock, file or u
 - The dots, their colors and the blank stretches are right, as read back from the SVG of 68 records.
   Those have many kinds of span and logger, with and without a rhythm.
 - The spans, with their gaps, get at least half of the spiral, however far off a dropout is.
+- A log of 2 or 20 branches with no timers seldom shows a rhythm, even if they're all alike. A clean
+  timer with 20 repeats is announced among 200, or beside a branch whose shuffles score very high.
+- Each panel has the period and the dots that its branch gets from files of its own. Panels keep
+  apart with 60 branches or very long names, going by an estimate of how wide the text is.
 - A caution changes nothing in the chart below the evidence.
 - The same seed gives the same chart, on one core or several.
 - The chart never replaces an input, even through a link.

@@ -1,7 +1,7 @@
 #!/usr/bin/env python3
 # Runs the built program on logs with branches, and reads each panel of the chart back. Times are in
 # seconds after START.
-import cmath, datetime, math, os, random, re, subprocess
+import cmath, datetime, math, os, random, re, subprocess, textwrap
 import xml.etree.ElementTree as xml
 
 SVG = "{http://www.w3.org/2000/svg}"
@@ -276,3 +276,12 @@ for names in [[f"Branch {number}" for number in range(60)], ["W" * 60, "a"], ["W
     summary, picture = search(log, [(0, DAY, "")], "--shortest", "4h")
     for panel in check_layout(summary, picture):
         check_places(panel, log[panel[0].text.split(":")[0]], [(0, DAY)])
+
+# The example in README.md runs as shown.
+project = os.path.join(os.path.dirname(os.path.abspath(__file__)), "..")
+with open(os.path.join(project, "README.md"), encoding="utf-8") as file:
+    section = file.read().split("## Branches")[1]
+example = re.search(r"tmp/main (\S+) (\S+) .*?prints:\n\n(.*?\n)\n", section, re.S)
+files = [os.path.join(project, name) for name in example.group(1, 2)]
+result = subprocess.run([os.environ["PROGRAM"], *files], capture_output=True, encoding="utf-8")
+assert result.stderr == textwrap.dedent(example[3]), result.stderr
