@@ -64,6 +64,7 @@ fn load<T: Owned>(path: Path, parse: fn(Str) -> T fails input.BadLine) -> T {
 fn load_files(options: Options) -> Files {
   claim if succeeds {
     any input.dropouts(_) returned listed { result.dropouts == listed }
+      and any input.spans(_) returned listed { result.spans == listed }
   }
 
   (dropouts, spans) = (options.dropouts.path(), options.spans.path())
@@ -184,10 +185,11 @@ fn job_for(options: Options, files: Files, name: Text) -> Job {
 }
 
 fn report_branches(options: Options, files: Files) {
-  // Each branch is searched once, with its own dropouts.
+  // Each branch is searched once, with its own dropouts and spans.
   claim before survey.search(searched) {
     searched.size == files.names().size and every at, job in searched {
       job.name == files.names()[at]
+        and files.branch(job.name) == job.branch
         and job.branch.dropouts
           == files.dropouts.filter(line => line.name == job.name).map(line => line.value)
     }
