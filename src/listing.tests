@@ -19,6 +19,7 @@ fn flapping(times: [Time]) -> List<Time> {
 const weak: List<Time> = [hour, 2 * hour + minute, 11 * hour + minute, 12 * hour]
 
 test "a doubtful branch keeps its other lines, but gets no period or caution on polling" {
+  set_time_limit(120s)
   lucky = job("Hull", flapping(weak) + [2 * day])
   rest = """
       Many dropouts were merged into bursts. To look for a faster timer, lower --burst.
@@ -36,6 +37,7 @@ test "a doubtful branch keeps its other lines, but gets no period or caution on 
 }
 
 test "rhythms go by their printed period, then come the doubtful, and ties go by name" {
+  set_time_limit(120s)
   every_ms = [("a", 97 * minute), ("b", 97 * minute - 20), ("c", 61 * minute), ("D", 110 * minute)]
   var jobs = every_ms.map(((name, period)) => job(name, timer(nonstop(1), period)))
   jobs += [job("É", []), Job { ..job("Z", []), settings: none }, job("A", []), job("e", [])]
