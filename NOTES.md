@@ -1,10 +1,12 @@
 # Notes
 
 ## Open questions
-- **Is `TIME,#12` the branch `#12`, or a comment where the name should be?** Today the name starts
-  after its comma, so it's a branch. A `#` only starts a comment before that comma.
-- **Should a branch that's too short to search get a "Not scored" line?** Alone it has no summary.
-  Today it gets one if it has dropouts outside its spans, as any other branch does.
+- **Should a local time that the clocks showed twice be guessed?** When they go back, London has
+  01:30 twice. Lines may be in any order, so nothing says which is meant, and a wrong guess would
+  break rules 1, 2 and 14. Today it's refused, and the message gives the two offsets to choose from.
+  So once a year, the lines in that hour need an offset by hand.
+- **Should a local time that the clocks skipped be moved?** Today it's refused, since it suggests
+  the wrong zone, or a monitor that doesn't follow summer time.
 
 ## Rules that must always hold
 1. Every dropout appears exactly once, on its own branch's spiral, at its own time.
@@ -30,6 +32,9 @@
     what it gets alone, with its name.
 13. With one branch the bar isn't raised, and a clean timer of a few hours with 20 repeats is still
     announced among 200.
+14. A log in local times gets the same verdict, period and red dots as the same moments in UTC.
+15. Without `--zone`, a time with no offset is refused, and I'm shown UTC with a `Z`. The computer's
+    own zone is never used.
 
 ## Other rules
 - A shuffle scatters the bursts of dropouts at random over the monitored time.
@@ -51,6 +56,12 @@
   plot show the first, with times that are good to 1m.
 - A line ends with LF, CR LF or CR.
 - Times may have up to nine decimals, and are cut to the millisecond.
+- With `--zone`, each time that's shown has the offset of its own moment. If that offset has
+  seconds, as many did long ago, they're shown too. A time that it would take outside the years 0 to
+  9999 is shown at `+00:00`.
+- An unknown zone is reported before either file is read. Case matters in its name.
+- A local time's second may only be 60 at 23:59:60 on June 30 or December 31. A leap second at
+  another hour of the clock needs its offset.
 - A span includes both of its ends.
 - A rhythm needs at least three repeats, so `--longest` is cut to half the record, and a record
   that's too short for `--shortest` is refused.
@@ -80,9 +91,11 @@
 - The chart never replaces one of the input files.
 - Branches that are too short to search don't raise the bar. A log with no other kind exits with 0,
   but `--branch` refuses one as it would be refused alone.
+- A branch that's too short to search gets its "Not scored" line, as any other does.
 - Both the best trial period and the fitted one have to clear the higher bar, and a tie loses.
 - Both files are checked in full, even with `--branch`. A time or a span that can't be read is
   reported before a missing or empty name, and the dropouts' file before the spans'.
+- `TIME,#12` is the branch `#12`. A `#` only starts a comment before the name's comma.
 - A span with a name needs its commas. A name's case, and the spaces inside it, are kept.
 - A panel with no rhythm, or a doubtful one, is wound at its best trial period, whose length isn't
   given. A branch that's too short is wound at half of its record, and has no score plot.
