@@ -1,13 +1,33 @@
 // Reads the two input files. Both skip blank lines, and anything after a # that isn't in a name.
 import time
+import zone { LocalTime, Zone }
 import ./monitoring { Span, Time }
+import ./words
 
-pub table Problem | message: Str {
-  bad_time        | "expected a time such as 2026-03-02T09:15:00Z, or Unix seconds"
-  bad_span        | "expected a start time and an end time"
-  backwards       | "the span ends before it starts"
-  empty_name      | "the branch's name is empty"
-  no_name         | "expected a branch's name, since other lines have one"
+pub type Problem =
+  | bad_time
+  | no_zone
+  | skipped
+  | repeated(Int, Int)  // the offsets before and after the clocks went back, in seconds
+  | bad_span
+  | backwards
+  | empty_name
+  | no_name
+
+pub fn Problem.message(self) -> Text {
+  match self {
+    :bad_time => "expected a time such as 2026-03-02T09:15:00Z, or Unix seconds"
+    :no_zone => "the time has no offset, so give its zone, as in --zone Europe/London"
+    :skipped => "the zone's clocks skipped this time, so check --zone, or add the time's offset"
+    :repeated(first, second) => {
+      choices = "{words.offset(first)} for the first, or {words.offset(second)} for the second"
+      "the zone's clocks showed this time twice, so add its offset: {choices}"
+    }
+    :bad_span => "expected a start time and an end time"
+    :backwards => "the span ends before it starts"
+    :empty_name => "the branch's name is empty"
+    :no_name => "expected a branch's name, since other lines have one"
+  }
 }
 
 pub data BadLine { number: Int, problem: Problem }
@@ -22,21 +42,41 @@ fn parse_seconds(field: Str) -> Seconds? {
   Seconds.read(field) else Seconds.from_decimal(try FineSeconds.read(field), :floor)
 }
 
-fn parse_time(field: Str) -> Time {
+// A local time is written just as one in UTC is, less the Z.
+fn parse_local(field: Str) -> LocalTime? {
+  as_utc = try time.parse("{field}Z")
+  LocalTime { date: time.date(as_utc), time: time.time_of_day(as_utc) }
+}
+
+// Lines may be in any order, so nothing says which moment a repeated time means. A guess could put
+// a dropout an hour out, or paint an hour that nobody monitored.
+fn only_moment(wall: LocalTime, clocks: Zone) -> Moment {
+  match clocks.to_moment(wall) {
+    :unique(moment) => moment
+    :skipped(_, _) => fail Problem.skipped
+    :ambiguous(first, second) =>
+      fail Problem.repeated(clocks.offset_at(first).seconds, clocks.offset_at(second).seconds)
+  }
+}
+
+fn parse_time(field: Str, clocks: Zone?) -> Time {
   ms = if time.parse(field) is some(moment) {
     Int(moment.ms())
+  } else if parse_seconds(field) is some(seconds) {
+    seconds.units
   } else {
-    (parse_seconds(field) else fail Problem.bad_time).units
+    wall = parse_local(field) else fail Problem.bad_time
+    Int(only_moment(wall, clocks else fail Problem.no_zone).ms())
   }
 
   Time.of(ms) else fail Problem.bad_time
 }
 
-fn parse_span(line: Str) -> Span {
+fn parse_span(line: Str, clocks: Zone?) -> Span {
   fields = if line.has(',') { line.split(',').list() } else { line.words().list() }
   [start, end] = fields else fail Problem.bad_span
-  first = parse_time(start.trim())
-  last = parse_time(end.trim())
+  first = parse_time(start.trim(), clocks)
+  last = parse_time(end.trim(), clocks)
   if last < first { fail Problem.backwards }
   Span { first, last }
 }
@@ -71,12 +111,17 @@ fn parse_lines<T: Owned>(
   lines
 }
 
-// Each line has one time, and then perhaps a comma and a name.
-pub fn dropouts(text: Str) -> List<Line<Time>> { parse_lines(text, 1, line => parse_time(line)) }
+// Each line has one time, and then perhaps a comma and a name. A time with no offset is read on
+// `clocks`.
+pub fn dropouts(text: Str, clocks: Zone? = none) -> List<Line<Time>> {
+  parse_lines(text, 1, line => parse_time(line, clocks))
+}
 
 // Each line has a start and an end, with a comma or spaces between them. If it's a comma, another
 // may follow with a name.
-pub fn spans(text: Str) -> List<Line<Span>> { parse_lines(text, 2, line => parse_span(line)) }
+pub fn spans(text: Str, clocks: Zone? = none) -> List<Line<Span>> {
+  parse_lines(text, 2, line => parse_span(line, clocks))
+}
 
 // Fails at the first name that's empty, or that's missing though it's required.
 pub fn check_names<T: Owned>(lines: [Line<T>], is_required: Bool) {

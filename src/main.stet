@@ -2,6 +2,8 @@
 import cli
 import io
 import system
+import tzdata
+import zone { Zone }
 import ./analysis { Settings, ShuffleCount }
 import ./branches { Branch, Files }
 import ./cautions { Given }
@@ -26,6 +28,7 @@ data Options {
   spans: cli.File,  // when monitoring ran, with START,END or START,END,NAME on each line
   out: cli.File?,  // where to save the SVG, in place of printing it
   branch: Text?,  // give this branch's full chart and summary, as it would get alone
+  zone: Text?,  // the zone of times with no offset, such as Europe/London
   shortest: Period?,  // the shortest period to try (default 10m, or less for a short record)
   longest: Period?,  // the longest period to try (default and at most half the record)
   burst: Gap?,  // dropouts that are closer than this count as one (default 2m)
@@ -39,6 +42,7 @@ Options is cli.Cli {
   spans as "SPANS",
   out as "-o --out FILE",
   branch as "--branch NAME",
+  zone as "--zone NAME",
   shortest as "--shortest TIME",
   longest as "--longest TIME",
   burst as "--burst TIME",
@@ -53,7 +57,7 @@ const cannot_start: u8 = 2
 const cannot_write: u8 = 3
 
 fn at_line(path: Path, bad: input.BadLine) -> Failure {
-  Failure { exit_code: bad_input, message: "{path}:{bad.number}: {bad.problem.message}" }
+  Failure { exit_code: bad_input, message: "{path}:{bad.number}: {bad.problem.message()}" }
 }
 
 fn load<T: Owned>(path: Path, parse: fn(Str) -> T fails input.BadLine) -> T {
@@ -61,16 +65,23 @@ fn load<T: Owned>(path: Path, parse: fn(Str) -> T fails input.BadLine) -> T {
   parse(text) catch e { fail at_line(path, e) }
 }
 
-fn load_files(options: Options) -> Files {
+// The zones are built in, so that the same files give the same chart on any computer.
+fn load_zone(options: Options) -> Zone? {
+  name = try options.zone
+  tzdata.load(name)
+    else fail Failure { exit_code: cannot_start, message: "no time zone is named \"{name}\"" }
+}
+
+fn load_files(options: Options, clocks: Zone?) -> Files {
   claim if succeeds {
-    any input.dropouts(_) returned listed { result.dropouts == listed }
-      and any input.spans(_) returned listed { result.spans == listed }
+    any input.dropouts(_, _) returned listed { result.dropouts == listed }
+      and any input.spans(_, _) returned listed { result.spans == listed }
   }
 
   (dropouts, spans) = (options.dropouts.path(), options.spans.path())
   files = Files {
-    dropouts: load(dropouts, text => input.dropouts(text)),
-    spans: load(spans, text => input.spans(text)),
+    dropouts: load(dropouts, text => input.dropouts(text, clocks)),
+    spans: load(spans, text => input.spans(text, clocks)),
   }
 
   has_names = not files.names().is_empty()
@@ -209,19 +220,20 @@ fn report_branches(options: Options, files: Files) {
 fn run(options: Options) {
   // Both reports are of the files that were read.
   claim before report_alone(_, used) {
-    any load_files(_) returned loaded { used == loaded }
+    any load_files(_, _) returned loaded { used == loaded }
   }
 
   claim before report_branches(_, used) {
-    any load_files(_) returned loaded { used == loaded }
+    any load_files(_, _) returned loaded { used == loaded }
   }
 
+  clocks = load_zone(options)
   if options.out is some(out) {
     check_not_input(out.path(), options.dropouts.path())
     check_not_input(out.path(), options.spans.path())
   }
 
-  files = load_files(options)
+  files = load_files(options, clocks)
   names = files.names()
   if options.branch is some(name) and not names.has(name) {
     fail Failure { exit_code: cannot_start, message: "no branch is named \"{name}\"" }

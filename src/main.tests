@@ -183,3 +183,27 @@ test "a log with names gets a line and a panel for each branch" with scenarios {
     expect run_command("log own {quick} -o nowhere/chart.svg").exit_code == 3
   })
 }
+
+test "--zone has to name a zone" with scenarios {
+  with_tool(() => {
+    for name in ["Europe/Leeds", "europe/london", "localtime", "+01:00"] {
+      expect run_command("x spans --zone {name}") == refusal(2, "no time zone is named \"{name}\"")
+    }
+  })
+}
+
+test "a local time that isn't one moment is refused, with what to do about it" with scenarios {
+  with_tool(() => {
+    write_file("spring", "1\n2026-03-08 02:30:00\n")
+    write_file("autumn", "2026-10-31 01:30:00,2026-11-01 01:30:00\n")
+    no_zone = "the time has no offset, so give its zone, as in --zone Europe/London"
+    expect run_command("spring spans") == refusal(1, "spring:2: {no_zone}")
+    expect run_command("few autumn") == refusal(1, "autumn:1: {no_zone}")
+
+    skipped = "the zone's clocks skipped this time, so check --zone, or add the time's offset"
+    twice = "the zone's clocks showed this time twice, so add its offset"
+    expect run_command("spring spans --zone America/New_York") == refusal(1, "spring:2: {skipped}")
+    expect run_command("few autumn --zone America/New_York")
+      == refusal(1, "autumn:1: {twice}: -04:00 for the first, or -05:00 for the second")
+  })
+}

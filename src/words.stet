@@ -34,6 +34,16 @@ pub fn period(ms: F64) -> Text { duration(rounded(ms), 1) }
 expect period(1234.6) == "1.24s"
 expect period(599_987.0) == "10m"
 
+// An offset from UTC, as "+05:30". Only old ones have seconds.
+pub fn offset(seconds: Int) -> Text {
+  (sign, size) = (if seconds < 0 { "-" } else { "+" }, seconds.abs())
+  minutes = "{sign}{(size / 3600).zero_pad(2)}:{(size / 60 % 60).zero_pad(2)}"
+  if size % 60 == 0 { minutes } else { "{minutes}:{(size % 60).zero_pad(2)}" }
+}
+
+expect [0, 19_800, -12_600, -75].map(seconds => offset(seconds))
+  == ["+00:00", "+05:30", "-03:30", "-00:01:15"]
+
 pub fn timestamp(at: Time) -> Text { "{time.Timestamp.of(Moment.from_ms(at))}" }
 
 expect timestamp(1_772_442_900_000) == "2026-03-02T09:15:00Z"
