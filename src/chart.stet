@@ -1,5 +1,6 @@
 // Lays out the whole picture of one record.
 import markup
+import zone { Zone }
 import ./analysis { Analysis }
 import ./beat { Beat, fewest_columns }
 import ./drawing { Point }
@@ -98,6 +99,7 @@ pub fn svg(
   analysis: Analysis,
   cautions: [Text],
   branch: Text? = none,
+  clocks: Zone? = none,
 ) -> Text uses nothing {
   proved require if analysis.fit is some(fit) {
     every repeat in fit.repeats { dropouts.has(repeat.time) }
@@ -105,7 +107,7 @@ pub fn svg(
 
   // The spiral has all the dropouts, and picks out as many as the summary counts.
   claim Spiral.draw.calls.size == 1
-  claim before Spiral.draw(_, drawn, track, picked) {
+  claim before Spiral.draw(_, drawn, track, picked, _) {
     drawn == dropouts
       and track.spans == monitoring.spans
       and picked.size == (analysis.rhythm()?.repeats.size else 0)
@@ -115,7 +117,7 @@ pub fn svg(
   beat = analysis.rhythm()?.beat else trial_winding(analysis, monitoring.extent().first)
   spiral = Spiral.new(beat, dropouts, monitoring)
   has_strays = dropouts.any(time => monitoring.reading_at(time) is none)
-  method = summary.method(dropouts, monitoring, analysis)
+  method = summary.method(dropouts, monitoring, analysis, clocks)
   repeats = analysis.rhythm()?.times() else []
 
   // Cautions push the headline up as well as the evidence down, which has to clear the spiral.
@@ -129,7 +131,7 @@ pub fn svg(
     {style}<rect width="1600" height="990" fill="white"/>
     {drawing.label(Point { x: 40.0, y: top }, "title", headline)}
     {paragraph(Point { x: 40.0, y: top + 30.0 }, "caution", cautions)}{evidence}
-    {spiral.draw(dropouts, monitoring, repeats)}
+    {spiral.draw(dropouts, monitoring, repeats, clocks)}
     {score_plot.draw(analysis)}
     {legend(analysis, spiral, has_strays)}
     {details(method, branch)}

@@ -28,7 +28,7 @@ data Options {
   spans: cli.File,  // when monitoring ran, with START,END or START,END,NAME on each line
   out: cli.File?,  // where to save the SVG, in place of printing it
   branch: Text?,  // give this branch's full chart and summary, as it would get alone
-  zone: Text?,  // the zone of times with no offset, such as Europe/London
+  zone: Text?,  // the zone to read and show local times in, such as Europe/London
   shortest: Period?,  // the shortest period to try (default 10m, or less for a short record)
   longest: Period?,  // the longest period to try (default and at most half the record)
   burst: Gap?,  // dropouts that are closer than this count as one (default 2m)
@@ -143,13 +143,13 @@ fn save_chart(options: Options, picture: Str) {
 }
 
 // For files without names, or the branch that was asked for.
-fn report_alone(options: Options, files: Files) {
+fn report_alone(options: Options, files: Files, clocks: Zone?) {
   // The chart and the summary are of the dropouts that were read, and of the same analysis.
   claim before analysis.analyze(searched, _, _) {
     searched == files.dropouts.filter(line => line.name == options.branch).map(line => line.value)
   }
 
-  claim before chart.svg(drawn, _, shown, _, _) {
+  claim before chart.svg(drawn, _, shown, _, _, _) {
     any analysis.analyze(searched, _, _) returned found {
       drawn == searched and identical(shown, found)
     }
@@ -164,12 +164,14 @@ fn report_alone(options: Options, files: Files) {
       }
   }
 
-  claim before chart.svg(_, _, _, drawn, _) {
+  claim before chart.svg(_, _, _, drawn, _, _) {
     any cautions.lines(_, _, _, _) returned due { drawn == due }
   }
 
-  claim before summary.text(_, _, told, printed, _) {
-    any chart.svg(_, _, shown, drawn, _) returned _ { identical(told, shown) and printed == drawn }
+  claim before summary.text(_, _, told, printed, _, _) {
+    any chart.svg(_, _, shown, drawn, _, _) returned _ {
+      identical(told, shown) and printed == drawn
+    }
   }
 
   Branch { dropouts, monitoring } = files.branch(options.branch)
@@ -182,8 +184,8 @@ fn report_alone(options: Options, files: Files) {
   if analysis.is_slow(dropouts, monitoring, settings) { io.print_error(slow_warning) }
   found = analysis.analyze(dropouts, monitoring, settings)
   doubts = cautions.lines(dropouts, monitoring, found, options.given())
-  save_chart(options, chart.svg(dropouts, monitoring, found, doubts, options.branch))
-  io.print_error(summary.text(dropouts, monitoring, found, doubts, options.branch))
+  save_chart(options, chart.svg(dropouts, monitoring, found, doubts, options.branch, clocks))
+  io.print_error(summary.text(dropouts, monitoring, found, doubts, options.branch, clocks))
 }
 
 fn job_for(options: Options, files: Files, name: Text) -> Job {
@@ -195,7 +197,7 @@ fn job_for(options: Options, files: Files, name: Text) -> Job {
   Job { name, branch, settings }
 }
 
-fn report_branches(options: Options, files: Files) {
+fn report_branches(options: Options, files: Files, clocks: Zone?) {
   // Each branch is searched once, with its own dropouts and spans.
   claim before survey.search(searched) {
     searched.size == files.names().size and every at, job in searched {
@@ -207,23 +209,23 @@ fn report_branches(options: Options, files: Files) {
   }
 
   claim before listing.text(told, _) {
-    any overview.svg(shown, _) returned _ { identical(told, shown) }
+    any overview.svg(shown, _, _) returned _ { identical(told, shown) }
   }
 
   jobs = files.names().map(name => job_for(options, files, name))
   if survey.is_slow(jobs) { io.print_error(slow_warning) }
   findings = listing.ordered(survey.search(jobs))
-  save_chart(options, overview.svg(findings, options.given()))
+  save_chart(options, overview.svg(findings, options.given(), clocks))
   io.print_error(listing.text(findings, options.given()))
 }
 
 fn run(options: Options) {
   // Both reports are of the files that were read.
-  claim before report_alone(_, used) {
+  claim before report_alone(_, used, _) {
     any load_files(_, _) returned loaded { used == loaded }
   }
 
-  claim before report_branches(_, used) {
+  claim before report_branches(_, used, _) {
     any load_files(_, _) returned loaded { used == loaded }
   }
 
@@ -240,9 +242,9 @@ fn run(options: Options) {
   }
 
   if options.branch is none and not names.is_empty() {
-    report_branches(options, files)
+    report_branches(options, files, clocks)
   } else {
-    report_alone(options, files)
+    report_alone(options, files, clocks)
   }
 }
 

@@ -207,3 +207,17 @@ test "a local time that isn't one moment is refused, with what to do about it" w
       == refusal(1, "autumn:1: {twice}: -04:00 for the first, or -05:00 for the second")
   })
 }
+
+test "--zone changes the times that are shown, and nothing else" with scenarios {
+  with_tool(() => {
+    // This zone was ten hours ahead, and these records are in the first three hours of 1970.
+    command = each("timer spans", "log spans", "log spans --branch York")
+    utc = run_command("{command} {quick}")
+    local = run_command("{command} {quick} --zone Australia/Brisbane")
+    expect local.exit_code == 0 and local.stdout.contains("+10:00</title></circle>")
+    for (before, after) in [(utc.stdout, local.stdout), (utc.stderr, local.stderr)] {
+      expect after
+        == before.replace("01T0", "01T1").replace("Z<", "+10:00<").replace("Z.", "+10:00.")
+    }
+  })
+}

@@ -1,5 +1,6 @@
 // Lays out the picture of a log with branches, which has a panel for each.
 import markup
+import zone { Zone }
 import ./beat { Beat, fewest_columns }
 import ./cautions { Given }
 import ./chart { line_height, paragraph }
@@ -41,10 +42,10 @@ fn winding(finding: Finding) -> (Beat, Str) {
   (chart.trial_winding(alone, extent.first), if alone.best is none { arbitrary } else { trial })
 }
 
-fn body(finding: Finding) -> List<Html> {
+fn body(finding: Finding, clocks: Zone?) -> List<Html> {
   // The spiral has just this branch's dropouts, and picks out just the repeats that are announced.
   claim Spiral.dots.calls.size == 1
-  claim before Spiral.dots(_, drawn, track, picked) {
+  claim before Spiral.dots(_, drawn, track, picked, _) {
     drawn == finding.job.branch.dropouts
       and track.spans == finding.job.branch.monitoring.spans
       and picked == (finding.rhythm()?.times() else [])
@@ -54,7 +55,7 @@ fn body(finding: Finding) -> List<Html> {
   (beat, caption) = winding(finding)
   wound = Spiral.new(beat, branch.dropouts, branch.monitoring, spiral_frame)
   repeats = finding.rhythm()?.times() else []
-  var parts = wound.dots(branch.dropouts, branch.monitoring, repeats)
+  var parts = wound.dots(branch.dropouts, branch.monitoring, repeats, clocks)
   parts.insert(0, wound.track(branch.monitoring))
 
   var captions: List<Text> = [caption]
@@ -99,7 +100,7 @@ fn legend(findings: [Finding]) -> List<Html> {
 }
 
 // The picture has a size of its own, or a browser would shrink many panels to fit its window.
-pub fn svg(findings: [Finding], given: Given) -> Text uses nothing {
+pub fn svg(findings: [Finding], given: Given, clocks: Zone?) -> Text uses nothing {
   var panel_width = least_width
   for finding in findings {
     room = drawing.room_for(listing.line(finding), 15.0).ceil()
@@ -118,7 +119,7 @@ pub fn svg(findings: [Finding], given: Given) -> Text uses nothing {
       panels.push("""
         <g class='panel' transform='translate({F64(column) * panel_width} {top})'>
         {headers[column]}<g transform='translate(0 {drop})'>
-        {body(finding)}</g></g>
+        {body(finding, clocks)}</g></g>
 
         """)
     }

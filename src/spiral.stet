@@ -1,6 +1,7 @@
 // Winds the timeline into a spiral, clockwise from the middle, with one turn for each period.
 import markup
 import math { tau }
+import zone { Zone }
 import ./beat { Beat }
 import ./drawing { Point, number }
 import ./monitoring { Monitoring, Span, Time, is_covered }
@@ -203,7 +204,13 @@ pub fn Spiral.track(self, monitoring: Monitoring) -> Html {
 }
 
 // There are no `repeats` unless there's a rhythm.
-pub fn Spiral.dots(self, dropouts: [Time], monitoring: Monitoring, repeats: [Time]) -> List<Html> {
+pub fn Spiral.dots(
+  self,
+  dropouts: [Time],
+  monitoring: Monitoring,
+  repeats: [Time],
+  clocks: Zone?,
+) -> List<Html> {
   proved require are_among(repeats, dropouts)
   claim marks.calls.size == 1
   claim before marks(marked, track, picked) {
@@ -217,21 +224,27 @@ pub fn Spiral.dots(self, dropouts: [Time], monitoring: Monitoring, repeats: [Tim
 
   size = (48.0 * @frame.outer / full_size.outer / F64(dropouts.size).sqrt()).clamp(1.1, 5.0)
   marks(dropouts, monitoring, repeats).map(mark => {
-    drawing.dot(@place(mark.time), size, mark.kind.class, words.timestamp(mark.time))
+    drawing.dot(@place(mark.time), size, mark.kind.class, words.timestamp(mark.time, clocks))
   })
 }
 
-pub fn Spiral.draw(self, dropouts: [Time], monitoring: Monitoring, repeats: [Time]) -> Html {
+pub fn Spiral.draw(
+  self,
+  dropouts: [Time],
+  monitoring: Monitoring,
+  repeats: [Time],
+  clocks: Zone?,
+) -> Html {
   proved require are_among(repeats, dropouts)
   claim Spiral.dots.calls.size == 1
-  claim before Spiral.dots(wound, drawn, track, picked) {
+  claim before Spiral.dots(wound, drawn, track, picked, _) {
     identical(wound, self)
       and drawn == dropouts
       and track.spans == monitoring.spans
       and picked == repeats
   }
 
-  (track, dots) = (@track(monitoring), @dots(dropouts, monitoring, repeats))
+  (track, dots) = (@track(monitoring), @dots(dropouts, monitoring, repeats, clocks))
   dial = @dial(is_rhythm: not repeats.is_empty())
   "<g id='track'>{track}</g>\n<g id='dial'>{dial}</g>\n<g id='dropouts'>{dots}</g>\n"
 }

@@ -22,7 +22,7 @@ test "repeats are picked out and painted last, but only for a rhythm" {
 test "each dropout has one dot, inside the rim" (dropouts: List<Time>) {
   monitoring = monitored([(0, 150), (300, 399)])
   spiral = Spiral.new(hundred, dropouts, monitoring)
-  expect spiral.draw(dropouts, monitoring, dropouts.first_items(1)).text().count("<circle")
+  expect spiral.draw(dropouts, monitoring, dropouts.first_items(1), none).text().count("<circle")
     == dropouts.size
   for time in dropouts {
     expect full_size.inner

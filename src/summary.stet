@@ -1,4 +1,5 @@
 // What was found, in words. The terminal and the chart both show these.
+import zone { Zone }
 import ./analysis { Analysis }
 import ./monitoring { Monitoring, Time }
 import ./score
@@ -44,7 +45,12 @@ pub fn not_scored(dropouts: [Time], monitoring: Monitoring) -> List<Text> {
 }
 
 // What was searched, and how.
-pub fn method(dropouts: [Time], monitoring: Monitoring, analysis: Analysis) -> List<Text> {
+pub fn method(
+  dropouts: [Time],
+  monitoring: Monitoring,
+  analysis: Analysis,
+  clocks: Zone?,
+) -> List<Text> {
   settings = analysis.settings
   counted = dropouts.size.with_noun("dropout", "dropouts")
   bursts = analysis.bursts.with_noun("burst", "bursts")
@@ -55,7 +61,7 @@ pub fn method(dropouts: [Time], monitoring: Monitoring, analysis: Analysis) -> L
   resolution = words.duration(settings.resolution, 1)
   seed = "seed {settings.seed}"
   lines: List<Text> = [
-    "Monitoring began at {words.timestamp(monitoring.extent().first)}.",
+    "Monitoring began at {words.timestamp(monitoring.extent().first, clocks)}.",
     "{counted} in {bursts}, with {monitored} monitored out of {extent}.",
     "Tried periods from {shortest} to {longest}, with times good to {resolution} and {seed}.",
   ]
@@ -72,8 +78,9 @@ pub fn text(
   analysis: Analysis,
   cautions: [Text],
   branch: Text?,
+  clocks: Zone?,
 ) -> Text {
-  var details = cautions + evidence(analysis) + method(dropouts, monitoring, analysis)
+  var details = cautions + evidence(analysis) + method(dropouts, monitoring, analysis, clocks)
   if branch is some(name) { details.push(branch_line(name)) }
   "{headline(analysis)}.\n{details.join("\n")}"
 }

@@ -1,5 +1,6 @@
 // Times and durations, as the summary and the chart write them.
 import time
+import zone { Zone }
 import ./monitoring { Time }
 
 const units: [(Int, Str); 3] = [(86_400_000, "d"), (3_600_000, "h"), (60_000, "m")]
@@ -44,6 +45,18 @@ pub fn offset(seconds: Int) -> Text {
 expect [0, 19_800, -12_600, -75].map(seconds => offset(seconds))
   == ["+00:00", "+05:30", "-03:30", "-00:01:15"]
 
-pub fn timestamp(at: Time) -> Text { "{time.Timestamp.of(Moment.from_ms(at))}" }
+fn in_utc(at: Time) -> Text { "{time.Timestamp.of(Moment.from_ms(at))}" }
 
-expect timestamp(1_772_442_900_000) == "2026-03-02T09:15:00Z"
+// What the clocks show at a time, and their offset in seconds. Beyond the years that can be
+// written, it falls back to UTC.
+fn on_clock(at: Time, clocks: Zone) -> (Time, Int) {
+  ahead = clocks.offset_at(Moment.from_ms(at)).seconds
+  if Time.of(at + 1000 * ahead) is some(reading) { (reading, ahead) } else { (at, 0) }
+}
+
+pub fn timestamp(at: Time, clocks: Zone?) -> Text {
+  (reading, ahead) = on_clock(at, clocks else return in_utc(at))
+  "{in_utc(reading).trim_suffix("Z")}{offset(ahead)}"
+}
+
+expect timestamp(1_772_442_900_000, none) == "2026-03-02T09:15:00Z"
