@@ -10,6 +10,7 @@ pub type Problem =
   | skipped
   | repeated(Int, Int)  // the offsets before and after the clocks went back, in seconds
   | bad_span
+  | no_comma
   | backwards
   | empty_name
   | no_name
@@ -24,6 +25,7 @@ pub fn Problem.message(self) -> Text {
       "the zone's clocks showed this time twice, so add its offset: {choices}"
     }
     :bad_span => "expected a start time and an end time"
+    :no_comma => "expected a start time and an end time, with a comma since a time holds a space"
     :backwards => "the span ends before it starts"
     :empty_name => "the branch's name is empty"
     :no_name => "expected a branch's name, since other lines have one"
@@ -74,7 +76,11 @@ fn parse_time(field: Str, clocks: Zone?) -> Time {
 
 fn parse_span(line: Str, clocks: Zone?) -> Span {
   fields = if line.has(',') { line.split(',').list() } else { line.words().list() }
-  [start, end] = fields else fail Problem.bad_span
+  [start, end] = fields else {
+    has_spaced_time = fields.size > 2 and fields.any(word => time.Date.parse(word) is not none)
+    fail if has_spaced_time { Problem.no_comma } else { Problem.bad_span }
+  }
+
   first = parse_time(start.trim(), clocks)
   last = parse_time(end.trim(), clocks)
   if last < first { fail Problem.backwards }
@@ -117,8 +123,8 @@ pub fn dropouts(text: Str, clocks: Zone? = none) -> List<Line<Time>> {
   parse_lines(text, 1, line => parse_time(line, clocks))
 }
 
-// Each line has a start and an end, with a comma or spaces between them. If it's a comma, another
-// may follow with a name.
+// Each line has a start and an end, with a comma between them, or spaces if they hold none. If it's
+// a comma, another may follow with a name.
 pub fn spans(text: Str, clocks: Zone? = none) -> List<Line<Span>> {
   parse_lines(text, 2, line => parse_span(line, clocks))
 }

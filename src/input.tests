@@ -128,6 +128,18 @@ test "a local time has to be whole, and on the calendar" {
   expect dropouts(text, named("Asia/Kolkata")) fails BadLine { number: 1, problem: :bad_time }
 }
 
+test "a span whose times hold a space needs its comma" {
+  (start, end) = ("2026-07-06T09:15:00", "2026-07-07T09:15:00")
+  (spaced_start, spaced_end) = (start.replace("T", " "), end.replace("T", " "))
+  expect spans("{start} {end}", london()) == spans("{spaced_start},{spaced_end}", london())
+
+  line = each("{spaced_start} {spaced_end}", "{start} {spaced_end}", "{spaced_start} 1783415700")
+  expect spans(line, london()) fails BadLine { number: 1, problem: :no_comma }
+
+  // A date and its time aren't taken for a start and an end.
+  expect spans(spaced_start, london()) fails BadLine { number: 1, problem: :bad_time }
+}
+
 // On the clock, this seems to end before it starts.
 expect spans("2026-07-06 09:15:00,2026-07-06 08:45:00Z", london())[0].value.length() == 1_800_001
 
