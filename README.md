@@ -18,12 +18,13 @@ The second record has no rhythm. The first prints this on standard error:
 
 The first file has a dropout's time on each line. The second has a start and an end on each line,
 for when monitoring ran. Times are like `2026-03-02T09:15:00Z`, with any offset, or Unix seconds.
-Lines may be in any order, spans may overlap, and `#` starts a comment.
+Local times need `--zone`. Lines may be in any order, spans may overlap, and `#` starts a comment.
 
 | Option | Meaning | Default |
 |-|-|-|
 | `-o FILE` | Where to save the SVG | It's printed |
 | `--branch NAME` | The one branch to give in full, as below | Each gets a panel |
+| `--zone NAME` | The zone to read and show local times in, as below | Times need an offset |
 | `--shortest`, `--longest` | The periods to try, as in `90s` or `2d` | 10m, to half the record |
 | `--burst` | Dropouts that are closer than this count as one | 2m |
 | `--resolution` | How often the monitor checks, or what the times are rounded to | Detected, as below |
@@ -32,6 +33,33 @@ Lines may be in any order, spans may overlap, and `#` starts a comment.
 It exits with 0 whether or not there's a rhythm, 1 for input that it can't use, 2 for a bad option
 or an unreadable file, and 3 if the chart can't be written. On four cores, a month with 500 dropouts
 takes 2 seconds, and a year with 2,000 takes 80. Raising `--shortest` cuts that in proportion.
+
+## Local times
+If your monitor writes the time on the wall clock, as `2026-03-27 09:42:13`, name its zone.
+
+    tmp/main examples/local.txt examples/local-spans.txt --zone Europe/London -o tmp/local.svg
+
+Summer time begins halfway through that log, and no repeat is lost. It prints:
+
+    Dropouts repeat every 3h 7m 13s.
+    31 of 31 monitored repeats had a dropout within 0.54s.
+    The best score, 159.13, beats all 99 shuffled records, whose best is 19.19.
+    Monitoring began at 2026-03-27T00:00:00+00:00.
+    31 dropouts in 31 bursts, with 3d 23h monitored out of 3d 23h.
+    Tried periods from 10m to 1d 23h 30m, with times good to 1s and seed 1.
+
+A time in either file may then leave out its offset. It has a space or a `T` after the date, and any
+decimals follow a dot. A span whose times hold a space needs its comma. Times with an offset, and
+Unix seconds, mean what they always do, so take off any `Z` that was added to a local time by hand.
+One file may mix all three. The zone is for every branch, and the summary, the chart and each dot's
+tooltip show their times in it, with their offset.
+
+When the clocks go back, an hour comes twice, and a time in it could be either of two moments. It's
+refused until you add its offset, as in `2026-10-25 01:30:00+01:00`, and the message gives the two
+to choose from. A time that the clocks skipped is refused too.
+
+The computer's own zone is never used. The zones are built in, from the IANA database that came with
+Stet, so if a country changes its rules, build again with a newer Stet.
 
 ## Branches
 One log can hold many branches, with a dropout as `TIME,NAME` and a span as `START,END,NAME`.

@@ -1,7 +1,7 @@
 #!/usr/bin/env python3
 # Runs the built program on logs in local times, and on the same moments in UTC. Times are Unix
 # seconds. The offsets are written out here, so they don't come from the program's database.
-import datetime, os, random, re, subprocess
+import datetime, os, random, re, subprocess, textwrap
 
 HOUR, DAY = 3600, 86400
 
@@ -195,3 +195,14 @@ for zone, (_, extra, begins, ends) in ZONES.items():
         written = lines(*log, lambda time: (with_offset if came_twice(time) else local)(time, zone))
         summary = check(zone, written, lines(*log, utc), "--shortest", "1h")
         assert summary.startswith("Dropouts repeat every 1h 37m.\n"), summary
+
+# The example in README.md runs as shown.
+project = os.path.join(os.path.dirname(os.path.abspath(__file__)), "..")
+with open(os.path.join(project, "README.md"), encoding="utf-8") as file:
+    section = file.read().split("## Local times")[1]
+example = re.search(r"tmp/main (.*?)\n.*?prints:\n\n(.*?\n)\n", section, re.S)
+os.symlink(os.path.join(project, "examples"), "examples")
+os.mkdir("tmp")
+command = [os.environ["PROGRAM"], *example[1].split()]
+result = subprocess.run(command, capture_output=True, text=True, check=True)
+assert result.stderr == textwrap.dedent(example[2]), result.stderr
