@@ -197,6 +197,11 @@ scores, windows and positions as it's written, so that's only tested.
   search, none is doubtful. A panel's spiral has just its branch's dropouts, and picks out just the
   announced repeats. The height of the bar, that a branch gets the options that it would get alone,
   and that each gets one line and one panel, in order, are only tested.
+- **Local times.** A date and time on a zone's clock is turned into the one moment when the clock
+  showed it, and is refused exactly when there's none or more than one. That leaves out the years 0
+  and 9999, and takes the zone's rules as given. Without a zone it's always refused, and no zone
+  changes a time with an offset, or Unix seconds. Reading the date and time from their text, handing
+  `--zone` to both files, and writing the times that are shown are only tested.
 
 The compiler also checks that the search and the drawing use no clock, file or unseeded randomness.
 
@@ -214,6 +219,8 @@ The compiler also checks that the search and the drawing use no clock, file or u
   timer with 20 repeats is announced among 200, or beside a branch whose shuffles score very high.
 - Each panel has the period and the dots that its branch gets from files of its own. Panels keep
   apart with 60 branches or very long names, going by an estimate of how wide the text is.
+- A log in local times gets the summary and the chart of the same moments in UTC, but for the times
+  that are shown. That's tried with branches, and across both changes of the clocks in three zones.
 - A caution changes nothing in the chart below the evidence.
 - The same seed gives the same chart, on one core or several.
 - The chart never replaces an input, even through a link.

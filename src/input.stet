@@ -50,9 +50,25 @@ fn parse_local(field: Str) -> LocalTime? {
   LocalTime { date: time.date(as_utc), time: time.time_of_day(as_utc) }
 }
 
+spec fn is_shown_only_at(once: Moment, wall: LocalTime, clocks: Zone) -> Bool {
+  every moment: Moment { clocks.shows(moment, wall) == (moment == once) }
+}
+
 // Lines may be in any order, so nothing says which moment a repeated time means. A guess could put
 // a dropout an hour out, or paint an hour that nobody monitored.
 fn only_moment(wall: LocalTime, clocks: Zone) -> Moment {
+  // It's refused unless the clocks showed it exactly once.
+  claim if 0 < wall.date.year < 9999 {
+    succeeds == any once: Moment { is_shown_only_at(once, wall, clocks) }
+  }
+
+  // Whenever the monitor wrote this time, no other moment is put in its place.
+  claim if succeeds and 0 < wall.date.year < 9999 {
+    every written: Moment {
+      if clocks.shows(written, wall) { result == written }
+    }
+  }
+
   match clocks.to_moment(wall) {
     :unique(moment) => moment
     :skipped(_, _) => fail Problem.skipped
@@ -62,6 +78,17 @@ fn only_moment(wall: LocalTime, clocks: Zone) -> Moment {
 }
 
 fn parse_time(field: Str, clocks: Zone?) -> Time {
+  // A time with an offset, or Unix seconds, owes nothing to the zone. Any other needs one.
+  claim if time.parse(field) is some(moment) {
+    succeeds and result == moment.ms()
+  } else if parse_seconds(field) is some(seconds) {
+    if succeeds { result == seconds.units }
+  } else if succeeds {
+    clocks is some(given)
+      and parse_local(field) is some(wall)
+      and (if 0 < wall.date.year < 9999 { is_shown_only_at(Moment.from_ms(result), wall, given) })
+  }
+
   ms = if time.parse(field) is some(moment) {
     Int(moment.ms())
   } else if parse_seconds(field) is some(seconds) {

@@ -50,6 +50,9 @@ fn in_utc(at: Time) -> Text { "{time.Timestamp.of(Moment.from_ms(at))}" }
 // What the clocks show at a time, and their offset in seconds. Beyond the years that can be
 // written, it falls back to UTC.
 fn on_clock(at: Time, clocks: Zone) -> (Time, Int) {
+  // Together they always give the same moment.
+  claim result.0 - 1000 * result.1 == at
+
   ahead = clocks.offset_at(Moment.from_ms(at)).seconds
   if Time.of(at + 1000 * ahead) is some(reading) { (reading, ahead) } else { (at, 0) }
 }
