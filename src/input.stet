@@ -82,11 +82,17 @@ fn parse_time(field: Str, clocks: Zone?) -> Time {
   claim if time.parse(field) is some(moment) {
     succeeds and result == moment.ms()
   } else if parse_seconds(field) is some(seconds) {
-    if succeeds { result == seconds.units }
-  } else if succeeds {
-    clocks is some(given)
-      and parse_local(field) is some(wall)
-      and (if 0 < wall.date.year < 9999 { is_shown_only_at(Moment.from_ms(result), wall, given) })
+    if Time.of(seconds.units) is none { fails } else { succeeds and result == seconds.units }
+  } else if clocks is some(given) and parse_local(field) is some(wall) {
+    if 0 < wall.date.year < 9999 {
+      if succeeds {
+        is_shown_only_at(Moment.from_ms(result), wall, given)
+      } else {
+        every once: Moment { not is_shown_only_at(once, wall, given) }
+      }
+    }
+  } else {
+    fails
   }
 
   ms = if time.parse(field) is some(moment) {
