@@ -1,5 +1,75 @@
 # Reviews
 
+## 2027-01-09: a review after restarts, branches and local times
+Tried through the built program: 4,900 timers that restart, at random or on a schedule; 1,700 that
+wander, come in pairs or lie among storms; 3,000 odd logs of branches, with odd options; 400 clean
+timers beside odd branches; 600 logs of ten branches with no timers; 308 local times at the very
+edges of changes of the clocks, in 15 zones; odd times and names; files that are doubled, swapped or
+cut short; and two charts in a browser. Nothing panicked, no dot was lost, and every local time
+agreed with Python. With 19 shuffles, 11 of the 600 showed a rhythm, where rule 11 allows 30.
+
+### Bugs, worst first
+Each is at the default settings. The `awk` prints the dropouts, and the span follows it.
+
+1. **A timer that restarts and never misses gets "No rhythm found".** This is a fortnight of a 23m
+   timer that's rebooted nightly, in whole minutes, with no other dropouts:
+
+       awk 'BEGIN { for (d = 0; d < 14; d++) for (m = 23; m < 1440; m += 23)
+         print d * 86400 + m * 60 }'
+       0,1209600
+
+   It should be 23m, since each run has 62 repeats ("Timers that restart" in README.md), and its
+   first week alone gets 23m. It gave "No rhythm found", though the best score was 1041.64 against
+   17.71: "once its period is fitted, it only scores 8.95". README.md has a limit for red repeats
+   that can't beat the shuffles, but it warns of "a few ticks in a short record". This is 23 ticks
+   and 868 dropouts, and the longer record does worse. It happened to 16 of 196 nightly logs, with
+   timers of 20m to 68m, for a week or two, checked every minute or every five. Uneven restarts do
+   it too, in 17 of 600 five-minute logs, such as this 1h 35m timer with five:
+
+       awk 'BEGIN { split("0 45 101 158 216 257", late); for (k = 0; k < 180; k++)
+         print int((95 * k + late[int(k / 30) + 1] + 4) / 5) * 300 }'
+       0,1035900
+
+2. **A timer that restarts is given a far longer period, with no caution.** Put 61 for both 23s in
+   the first log. It should be 1h 1m, as 308 of its 321 gaps are, in runs of 23. It gave "Dropouts
+   repeat every 1d", with "14 of 14", which leaves out 308 of the 322 dropouts. Five of the 196
+   nightly logs got 1d. And this timer of 1h 45m 36s, with runs of 21 to 43 and no misses, gave
+   twice that, "3h 31m 11.8s", with "37 of 205", against SPEC.md and rule 4:
+
+       awk 'BEGIN { split("103 4047 7230 11108 13347 17882 20340 24896 27621 31666 35090 39376", at)
+         split("37 30 36 21 42 23 43 25 38 32 40 39", n)
+         for (r = 1; r <= 12; r++) for (k = 0; k < n[r]; k++)
+           print int((at[r] * 60 + k * 6336 + 299) / 300) * 300 }'
+       0,2603400
+
+   README.md only allows a multiple after "dozens of restarts". These have 13 and 11.
+
+3. **Quiet branches take minutes.** Here 40 branches each drop once in 90 days:
+
+       awk 'BEGIN { for (b = 1; b <= 40; b++) print b * 100000 ",b" b }'
+       0,7776000
+
+   A rhythm needs three repeats, so "0 of 40" should take a moment. It took 2m 13s on four cores,
+   after its warning.
+
+### For the owner to decide
+- **Should a name that looks like part of a time be refused?** Many loggers write milliseconds as
+  `2026-03-02 00:15:00,123`. With `--zone`, 44 such lines of a perfect 1h 37m timer became 43
+  branches, such as `005`, and gave "Branches with a rhythm: 0 of 43" and exit code 0. Giving the
+  spans' file as the dropouts makes branches of its end times, too. But a branch may be a number.
+- **Should names that nearly match get a warning?** `Leeds # rebooted`, `Leeds` with a no-break
+  space after it, and a last line that's cut short in its name each make a new branch, which takes
+  those dropouts from the real one. The one with the space looks just like `Leeds`.
+- **Should a job that follows the local clock be called 1d?** A dropout at 03:00:00 London time
+  every night, for ten days on each side of the start of summer time, gave "23h 55m 29.3s", with "20
+  of 20". That points to a timer, and away from a nightly job. It's within the limit on short runs,
+  and rule 14 asks for the same period as in UTC, so it could be a caution.
+- **Should `--zone GMT` or `EST` get a warning?** They have no summer time. With `GMT`, the London
+  example gets "16 of 31" repeats, which is the very fault that `--zone` was meant to cure.
+- **Should one far-off span be set aside?** A week's log takes under a second. With the extra span
+  `0,60`, as a monitor logs before its clock is set, it gave its warning and was stopped after two
+  minutes. Nothing points to that line.
+
 ## 2027-01-08: an independent review
 Tried through the built program: 900 planted timers with varied spans, jitter, misses, noise and
 loggers; 350 logs of several branches; 4,000 odd records and options; 620 records with no rhythm;
