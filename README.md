@@ -161,54 +161,58 @@ through every run. One run is red, along with any that are in step with it. The 
   it's now and then a multiple.
 
 ## What's proved
-The proofs are about runs that finish. They don't rule out a crash, and they take the arithmetic of
-scores, windows and positions as it's written, so that's only tested.
+The proofs are about runs that finish, so they don't rule out a crash. They also leave out four
+jobs, which are only tested:
+
+- Reading times and names from the files' text.
+- Handing the options and the spans to each step, such as `--shuffles`, `--resolution` and `--zone`.
+- The arithmetic of scores, windows and positions.
+- Writing the answers into the summary and the SVG, with each branch's line and panel.
+
+These are proved:
 
 - **Beating the shuffles.** A rhythm is announced exactly when the best trial period and the fitted
-  one both score above every shuffle, and there are as many shuffles as were asked for. The fitted
-  period is the one that's announced, and its score is checked on every run. That the shuffles get
-  the same trial periods as the record, and are a fair stand-in for chance, is only tested.
-- **Busy five-minute logs.** If a log has too many dropouts to be taken for polling, its five-minute
-  ticks get a second search, and a period from that has to beat shuffles of those ticks too. Failing
-  that, a fraction of the first period may be announced, which has only beaten the first shuffles.
+  one both score above every shuffle. The fitted period is the one that's announced, and its score
+  is checked on every run. That the shuffles get the same search as the record, and are a fair
+  stand-in for chance, is only tested.
+- **Busy five-minute logs.** If such a log beats its shuffles, it's searched again at five-minute
+  ticks, and a period from that search has to beat shuffles of those ticks too. When that search is
+  run, and whether its period is used, is only tested. A fraction of the first period may be
+  announced instead, and has only beaten the first shuffles.
 - **Three repeats.** A rhythm has at least three, on different turns. Each is a different monitored
   dropout, whose logged time or tick is within its turn's window. That no repeat is overlooked is
   only tested, and so is the count of monitored turns.
-- **The true spacing.** No multiple of the announced period passes through all of its repeats. That
-  it's the timer's own period is only tested. The proof allows a multiple of that, and a fraction
-  that also catches one other dropout.
-- **The dots.** The spiral draws as many dots as there are dropouts, each at the place of one of
-  them. Every dropout is marked once, as a repeat or else by whether it was monitored. As many are
-  repeats as the summary counts, and none without a rhythm. Reading the files, and giving each mark
-  its own dot and color in the SVG, is only tested.
-- **The spans.** Joining them neither adds nor loses a monitored moment. Painting them is only
-  tested.
-- **The shuffles.** Each has as many times as were asked for, all within the spans that are
-  searched. Fitting those spans to a monitor's ticks is only tested.
-- **The resolution.** Detecting it follows all three rules under "Monitors that poll", with the
-  count of a quarter. That `--resolution` overrides it is only tested.
+- **The true spacing.** No multiple of the announced period passes through all of its red dots. That
+  a timer is found at all, and at its own period, is only tested. The proof allows a multiple of the
+  timer's period, or a fraction of it that catches one other dropout.
+- **The dots.** Every dropout is marked once: as a repeat, or else as monitored or not. As many are
+  repeats as the summary counts, and none without a rhythm. The spiral has as many dots as dropouts,
+  each at a dropout's place. That each dot has its own dropout's place and color is only tested.
+- **The spans.** Joining them neither adds nor loses a monitored moment. Leaving the rest of the
+  spiral blank is only tested.
+- **The shuffles.** A shuffle only puts dropouts in the spans that are searched. Fitting those spans
+  to a monitor's ticks is only tested.
+- **The resolution.** Detecting it follows all three rules under "Monitors that poll".
 - **The cautions.** Each is raised exactly when its conditions hold, with the one on polling first,
-  and the summary and the chart are handed the same ones. Their wording, their place under the
-  headline, and the count of bursts that they rest on are only tested. So is handing them to the
-  lines and panels of many branches, where a doubtful one has none on polling.
-- **Branches.** Each name is searched once, with just its own dropouts, and a branch is monitored in
-  just its own spans and those without a name. A rhythm that's announced is the one that its search
-  found alone, and is announced exactly when both of its scores clear the bar. With one branch to
-  search, none is doubtful. A panel's spiral has just its branch's dropouts, and picks out just the
-  announced repeats. The height of the bar, that a branch gets the options that it would get alone,
-  and that each gets one line and one panel, in order, are only tested.
-- **Local times.** A date and time on a zone's clock is turned into the one moment when the clock
-  showed it, and is refused exactly when there's none or more than one. That leaves out the years 0
-  and 9999, and takes the zone's rules as given. Without a zone it's always refused, and no zone
-  changes a time with an offset, or Unix seconds. Reading the date and time from their text, handing
-  `--zone` to both files, and writing the times that are shown are only tested.
+  and the summary and the chart are handed the same ones. The count of bursts that they rest on is
+  only tested, and so is which ones a branch gets among many.
+- **Branches.** In a log of many, each branch is searched once, with just its own dropouts, and with
+  its own spans and those without a name. The rhythm from that search is announced exactly when its
+  best trial period and its fitted one both clear the bar. With one branch to search, none is
+  doubtful. A panel has just its branch's dropouts and announced repeats. That the bar is high
+  enough to keep out luck, and low enough to let a timer through, is only tested.
+- **Local times.** A local time becomes the one moment when the zone's clock showed it, and is
+  refused exactly when there's none or more than one. That leaves out the years 0 and 9999, and
+  trusts the zone's rules. Without a zone it's always refused. No zone changes a time with an
+  offset, or Unix seconds.
 
 The compiler also checks that the search and the drawing use no clock, file or unseeded randomness.
 
 ## What's only tested
 - A planted timer is found among noise, and its multiples and fractions lead back to it.
 - A timer that restarts between long runs keeps its spacing. So does one that only misses often, or
-  whose other turns weren't monitored.
+  whose other turns weren't monitored. But REVIEWS.md has logs in whole minutes, with five restarts
+  or more, that get no rhythm or too long a period.
 - Office hours, flapping, bad days and times in whole minutes seldom pass for a rhythm.
 - Polling seldom passes for a rhythm, even with late stamps or short spans, and a polled timer gets
   its true spacing down to two ticks.
