@@ -1,5 +1,60 @@
 # Reviews
 
+## 2027-01-09: a second review, of timers that pause, options and files
+Tried through the built program: 400 timers that only drop the link by day; 528 that stop, change,
+come in twos, cause long outages or are watched in brief spans; 408 logs of outages, flapping and
+trends with no timer; monitors that drift; each option at its edges; odd names and encodings; pipes
+and links; 600,000 dropouts and 3,000 branches; and three charts in a browser. Nothing panicked, and
+`-o` replaced no input. With 19 shuffles, 2 of the 408 showed a rhythm.
+
+### Bugs, worst first
+Both are at the default settings, and may share a cause. The timer keeps perfect time and never
+restarts, unlike those of the review below. It only drops the link from 08:00 to 18:00, as when a
+branch is in use, and the monitor runs all the time. The span follows each `awk`.
+
+1. **A timer that only shows by day is given a period of about a day, with no caution.**
+
+       awk 'BEGIN { for (t = 0; t < 604800; t += 3777)
+         if (t % 86400 >= 28800 && t % 86400 < 64800) print t }'
+       0,604800
+
+   It should be 1h 2m 57s (SPEC.md, and rule 4). All 66 dropouts are on that beat, 59 of the 65 gaps
+   are exactly that long, and the first three days alone get it. It gave "Dropouts repeat every 1d
+   7m 51s", with "7 of 7 ... within 1.72s". That's 23 times the period, and leaves out 59 dropouts.
+   The plot's tallest stem is at the true period, and those near the marker are under the bar.
+   `--longest 2h` gives the same. Of the 400 daytime timers, of 20m to 2h 18m over 4 to 14 days, 142
+   got about a day, and 11 another wrong period, mostly about two days. With a fifth of the repeats
+   missed and 40 other dropouts, 18 of 40 were still wrong.
+
+2. **In a shorter log of whole minutes, it gets "No rhythm found".**
+
+       awk 'BEGIN { for (t = 0; t < 432000; t += 2700)
+         if (t % 86400 >= 28800 && t % 86400 < 64800) print t }'
+       0,432000
+
+   It should be 45m, as 60 of its 64 gaps are, and its first two days alone get that. The best score
+   was 148.49 against 19.83, "but once its period is fitted, it only scores 14.66". README.md only
+   allows that after a narrow win, or a restart. It happened to 24 of 80 logs of four or five days
+   that were checked every five minutes, and to 2 of 40 that were checked every minute.
+
+### For the owner to decide
+- **Should a monitor that drifts get a caution?** A loop of a check and `sleep 300` polls a little
+  slower than 5m. Random dropouts at such checks, up to 3s slow, were announced as a rhythm in 24 of
+  24 logs, such as "5m 2s". The caution needs whole minutes, so it's silent from half a second up.
+  With `sleep 60`, 9 of 24 beat 19 shuffles, at periods such as "11m 4.9s" that don't look like
+  polling. README.md says that other intervals need `--resolution`, and `5m` or `1m` cured all 48.
+  But this user believes that the monitor checks every five minutes, as in rule 6.
+- **Should a job on weekdays be called 1d?** A dropout at 02:00 from Monday to Friday gets "1d" from
+  four weeks, and "7d" from eight, with just 8 of its 40 dropouts in red. Either could be meant.
+- **Should two timers that are in step get their common multiple?** A week of a 2h and a 3h timer
+  that start together gave "6h", with "28 of 29", which is neither. With the second one 777s later,
+  it gave 2h.
+- **Should the caution on bursts mention `--resolution`?** Six hours of a dropout every 30s gets no
+  rhythm, and the advice to lower `--burst`. With `--burst 10s` there's still no rhythm, and now no
+  caution, since the times are taken to be good to 30s. Adding `--resolution 1s` finds it.
+- **Should a span with no length be drawn?** With `TIME,TIME` for each five-minute check, the timer
+  is found, but the whole band is blank, so a missed check looks like any other (rule 2).
+
 ## 2027-01-09: a review after restarts, branches and local times
 Tried through the built program: 4,900 timers that restart, at random or on a schedule; 1,700 that
 wander, come in pairs or lie among storms; 3,000 odd logs of branches, with odd options; 400 clean
