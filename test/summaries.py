@@ -6,7 +6,7 @@ import os, subprocess, sys
 import xml.etree.ElementTree as xml
 
 SVG = "{http://www.w3.org/2000/svg}"
-START, DAY = 1772409600, 86400
+START, HOUR, DAY = 1772409600, 3600, 86400
 failures = []
 
 
@@ -57,6 +57,17 @@ turns = [
 ]
 dropouts = [600 + 2910 * turn for turn in turns]
 check("a timer that only misses often", dropouts, 7, "Dropouts repeat every 48m 30s.\n82 of 208 ")
+
+
+def by_day(period, days):
+    return [time for time in range(0, days * DAY, period) if 8 * HOUR <= time % DAY < 18 * HOUR]
+
+
+check("a daytime timer", by_day(3777, 7), 7, "Dropouts repeat every 1h 2m 57s.\n66 of 161 ")
+check("five days of one", by_day(2700, 5), 5, clock("45m") + "65 of 161 ")
+
+dropouts = [day * DAY + 2 * HOUR + 900 * retry for day in range(14) for retry in range(5)]
+check("a daily job with an hour of retries", dropouts, 14, "Dropouts repeat every 1d.\n14 of 14 ")
 
 dropouts = [
     9909, 18907, 30608, 36908, 55807, 57609, 65708, 87308, 89107, 95408, 112508, 121508, 130509,
