@@ -58,12 +58,16 @@ test "late stamps, misses and other dropouts don't bend a timer of whole ticks" 
   expect rhythm.beat.period.is_near(F64(period), 1.0)
 }
 
-// Searches a few periods around the timer's, and expects that one to within a part in 2,000.
-fn expect_period(period: Int, dropouts: [Time], monitoring: Monitoring) {
+// Searches a few periods around the timer's.
+fn rhythm_around(period: Int, dropouts: [Time], monitoring: Monitoring) -> Rhythm {
   resolution = polling.apparent_resolution(dropouts, monitoring)
-  rhythm = analyze(dropouts, monitoring, settings(period * 9 / 10, period * 11 / 10, resolution))
-      .rhythm()
+  analyze(dropouts, monitoring, settings(period * 9 / 10, period * 11 / 10, resolution)).rhythm()
     else panic("missed")
+}
+
+// Expects the timer's period to within a part in 2,000.
+fn expect_period(period: Int, dropouts: [Time], monitoring: Monitoring) {
+  rhythm = rhythm_around(period, dropouts, monitoring)
   expect rhythm.beat.period.is_near(F64(period), 0.0005 * F64(period))
 }
 
@@ -109,6 +113,82 @@ test "turns that weren't monitored don't make a restart" {
   turns = List.filled_by(3 * run, at => at * step + at / run)
   monitoring = monitored(turns.map(turn => (turn * period, turn * period + period * 2 / 3)))
   expect_period(period, timer(monitoring, period, 20 * second), monitoring)
+}
+
+// A timer's log, with the expiries that dropped the link and the other dropouts that went into it.
+data Trial { dropouts: List<Time>, repeats: List<Time>, others: List<Time>, tick: Int }
+
+// Each repeat is up to 20s late. If it's lossy, a fifth are missed and as many others are added.
+fn Trial.new(
+  expiries: [Time],
+  monitoring: Monitoring,
+  tick: Int,
+  is_lossy: Bool,
+  edit rng: Rng,
+) -> Trial {
+  kept = expiries.filter(_ => not is_lossy or rng.below(5) > 0)
+  repeats: List<Time> = kept.map(time => time + rng.between(0, 20 * second))
+  others = noise(monitoring, if is_lossy { expiries.size / 5 } else { 0 }, rng.below(1000))
+  Trial { dropouts: polled(repeats + others, tick), repeats, others, tick }
+}
+
+// The repeats that aren't red, though no other dropout can have started their bursts.
+fn Trial.overlooked(self, rhythm: Rhythm) -> List<Time> {
+  red = Set.of(rhythm.times())
+  @repeats.filter(time => {
+    not red.has(time.round_up(@tick))
+      and not @others.any(other => 0 <= time - other < 2 * minute + @tick)
+  })
+}
+
+type Timetable = daily | weekdays | working_hours | in_turns | irregular
+
+// The period of a timer that pauses, its expiries and the length of its record. Its stretches last
+// four turns or more and fill at least a quarter of the record, and often only just.
+fn pausing_timer(kind: Timetable, edit rng: Rng) -> (Int, List<Time>, Int) {
+  period = match kind {
+    :weekdays => day
+    :daily if rng.below(2) == 0 => rng.between(3, 6) * 15 * minute
+    else => rng.between(40 * minute, 2 * hour)
+  }
+
+  turns = rng.between(4, 6)
+  (on, off, extra) = (turns * period, rng.between(1, 3 * turns) * period, rng.below(3) * hour)
+  var stretches = List<(Int, Int)>(), end = 0
+  for count in 0..rng.between(8, 15) {
+    (active, cycle) = match kind {
+      :daily => (max(4 * period, 6 * hour) + extra, day)
+      :weekdays => (5 * day, 7 * day)
+      :working_hours => (9 * hour, if count % 5 == 4 { 3 * day } else { day })
+      :in_turns => (on, on + off)
+      :irregular => (on, on + rng.between(period, 3 * on))
+    }
+
+    stretches.push((end, end + active - 1))
+    end += cycle
+  }
+
+  (period, timer(monitored(stretches), period), end)
+}
+
+test "a timer that pauses gets its own spacing, and all its repeats are red" {
+  set_time_limit(120s)
+  (kind, tick, is_lossy) = (each(Timetable.all), each(1, minute, 5 * minute), each(false, true))
+  var rng = random.new(tick + 100 * Int(kind) + 10 * Int(is_lossy) + each(0..3))
+  (period, expiries, end) = pausing_timer(kind, edit rng)
+  monitoring = monitored([(0, end)])
+  trial = Trial(expiries, monitoring, tick, is_lossy, edit rng)
+  rhythm = rhythm_around(period, trial.dropouts, monitoring)
+  expect rhythm.beat.period.is_near(F64(period), 0.0005 * F64(period))
+  expect trial.overlooked(rhythm) == []
+}
+
+test "a daily job with an hour of retries is daily, even if it's only watched by day" {
+  set_time_limit(120s)
+  (gap, monitoring) = (each(10, 15, 17, 20, 30) * minute, each(nonstop(14), office_hours(14)))
+  tries = List.filled_by(hour / gap + 1, retry => 10 * hour + retry * gap)
+  dropouts = tries.flat_map(time => List<Time>.filled_by(14, days => days * day + time))
+  expect rhythm_around(gap, dropouts, monitoring).beat.period.is_near(F64(day), 1.0)
 }
 
 // Logs a timer by checks every five minutes, and searches at the resolution that's detected.
