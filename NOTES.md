@@ -35,6 +35,8 @@
 14. A log in local times gets the same verdict, period and red dots as the same moments in UTC.
 15. Without `--zone`, a time with no offset is refused, and I'm shown UTC with a `Z`. The computer's
     own zone is never used.
+16. A timer that pauses is announced at its own spacing, with all its repeats red, if its active
+    stretches last four turns or more and fill a quarter of the monitored time. Rule 3 comes first.
 
 ## Other rules
 - A shuffle scatters the bursts of dropouts at random over the monitored time.
@@ -43,7 +45,8 @@
   does the time after the last. If it needs more, its far end is squeezed, and the legend says so.
   A dot there keeps its angle and its order.
 - Two branches with the same timer each draw a line. The timer's period is reported, and only the
-  fuller line is picked out. If they're about half a period apart, the half is reported.
+  fuller line is picked out. If they're about half a period apart, the half is reported. Four or
+  more lines that are evenly spaced may be taken for one timer that pauses.
 - Every dropout counts when polling is detected, even one outside the spans. A five-minute tick is
   monitored if any moment from the earliest stamp to the latest is.
 - If the resolution is over 1s and the stamps keep within half a tick of one another, each dropout
@@ -71,6 +74,8 @@
   period is divided by at most the number of bursts plus 1,000.
 - Turns that were never monitored aren't supposed to have repeats. So a 12h timer that's only
   watched by day is reported as 1d.
+- A timer that pauses has its window widened to reach the repeats just outside it, unless other
+  dropouts are likely to be that near by chance. Its quiet turns count as monitored repeats.
 - Restarts are only supposed if one run has 20 turns, and the runs explain the dropouts clearly
   better than a single beat does. If one run then can't beat the shuffles, the single beat stays
   only if its period is within a twentieth of theirs.

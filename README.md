@@ -148,6 +148,18 @@ same timer can otherwise make it come out as a half or a third of its period.
 The shuffles keep their bursts `--burst` apart, so they can be as regular as a timer that's barely
 longer than that. Such a timer may need a lower `--burst`.
 
+## Timers that pause
+A timer may keep its beat but go quiet for a while, as when it only drops the link by day. If its
+active stretches last four turns or more, and fill at least a quarter of the monitored time, its own
+spacing is reported, and all its repeats are red. That goes for polled logs too, and with some
+misses and other dropouts. So a job on weekdays is 1d, and not 7d. The limits are:
+
+- Where the stretches are shorter or rarer, either period may be given. A daily job with an hour of
+  retries is 1d.
+- It still has to beat the shuffles, which a few repeats among many other dropouts may not.
+- A repeat that's well off the beat may not be red, if other dropouts come as near by chance, or if
+  the pauses can't be told from misses.
+
 ## Timers that restart
 A router's timer begins again when it reboots. If the repeats keep one spacing for runs of 20 turns
 or more, and only jump between runs, that spacing is reported, and not a fraction that passes
@@ -210,6 +222,8 @@ The compiler also checks that the search and the drawing use no clock, file or u
 
 ## What's only tested
 - A planted timer is found among noise, and its multiples and fractions lead back to it.
+- A timer that pauses by day, at weekends or irregularly gets its own spacing, with all its repeats
+  red. A daily job with an hour of retries gets 1d.
 - A timer that restarts between long runs keeps its spacing. So does one that only misses often, or
   whose other turns weren't monitored. But REVIEWS.md has logs in whole minutes, with five restarts
   or more, that get no rhythm or too long a period.

@@ -1,6 +1,7 @@
 // Dropouts that line up at one period also line up at its half, and in two lines at its double.
 // This module picks the true spacing among those, even if it lies outside the searched range.
 import ./beat { Beat, Hit, Record, fewest_columns }
+import ./pauses
 import ./restarts
 import ./score { Contrast, Score, min_repeats }
 
@@ -71,14 +72,15 @@ const most_lines = 16
 pub fn line_cost(step: Int) -> F64 { 100.0 * (F64(step).ln() + 3.0) }
 
 // The multiple of the period whose few lines explain the dropouts best, if that's clearly better
-// than every turn does. A stray dropout on one of the other turns doesn't stop it.
+// than every turn does. A stray dropout on one of the other turns doesn't stop it. But if those
+// lines only show when a timer pauses, it's the spacing between them.
 fn best_multiple(record: Record, beat: Beat) -> Beat {
   tally = record.tally(beat)
   turns = tally.turns()
   [first, .., last] = turns else return beat
   runs = record.monitored_turns(beat)
   whole = tally.contrast
-  var best = beat, to_beat = F64(whole.score())
+  var best_step = 1, best_lines: List<Int> = [0], to_beat = F64(whole.score())
 
   // Past this step, the lines would be too few or too short to hold half of the hits.
   for step in 2..=min((last - first) / 2, 2 * most_lines * (last - first) / whole.hits) {
@@ -95,12 +97,21 @@ fn best_multiple(record: Record, beat: Beat) -> Beat {
       merit = F64(Contrast { hits, cells, other_hits, other_cells }.score())
         - F64(index + 1) * line_cost(step)
       if merit > to_beat {
-        (best, to_beat) = (every_nth(beat, step, lines[0].remainder), merit)
+        (best_step, to_beat) = (step, merit)
+        best_lines = lines[..index + 1].map(chosen => chosen.remainder)
       }
     }
   }
 
-  best
+  fullest = best_lines[0]
+  apart = longest_step(best_lines).gcd(best_step)
+  own = every_nth(beat, apart, fullest)
+  own_lines = best_lines.map(line => (line - fullest).floor_mod(best_step) / apart)
+  if apart == best_step or pauses.is_timetable(record, own, best_step / apart, own_lines) {
+    return own
+  }
+
+  every_nth(beat, best_step, fullest)
 }
 
 spec fn is_common_step(turns: [Int], step: Int) -> Bool {
@@ -154,5 +165,6 @@ pub fn true_spacing(record: Record, beat: Beat, shortest: Int, to_beat: Score) -
 
   // Polishing may narrow the window, and lose the only hits that ruled out a multiple.
   steady = skip_empty_turns(record, record.polish(spaced))
-  skip_empty_turns(record, restarts.beat_of_one_run(record, steady, to_beat) else steady)
+  own = restarts.beat_of_one_run(record, steady, to_beat) else steady
+  skip_empty_turns(record, pauses.with_every_repeat(record, own, to_beat))
 }
