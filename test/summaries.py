@@ -4,6 +4,7 @@
 # START.
 import os, subprocess, sys
 import xml.etree.ElementTree as xml
+from fractions import Fraction
 
 SVG = "{http://www.w3.org/2000/svg}"
 START, HOUR, DAY = 1772409600, 3600, 86400
@@ -48,6 +49,24 @@ dropouts = [
     554280, 561682, 569106, 576507, 586483,
 ]
 check("two restarts, with misses and noise", dropouts, 7, "Dropouts repeat every 2h 3m 30")
+
+
+def rebooted_nightly(minutes):
+    return [day * DAY + time for day in range(14) for time in range(0, DAY, 60 * minutes)[1:]]
+
+
+check("a 1h 1m timer, rebooted nightly", rebooted_nightly(61), 14, "Dropouts repeat every 1h 1m.")
+check("a 23m timer, rebooted nightly", rebooted_nightly(23), 14, "Dropouts repeat every 23m.")
+
+starts = [103, 4047, 7230, 11108, 13347, 17882, 20340, 24896, 27621, 31666, 35090, 39376]
+runs = zip(starts, [37, 30, 36, 21, 42, 23, 43, 25, 38, 32, 40, 39])
+dropouts = [60 * start + 6336 * turn for start, turns in runs for turn in range(turns)]
+dropouts = [time + -time % 300 for time in dropouts]
+check("eleven restarts", dropouts, Fraction(2_603_400, DAY), "Dropouts repeat every 1h 45m 3")
+
+dropouts = [5700 * turn + 60 * [0, 45, 101, 158, 216, 257][turn // 30] for turn in range(180)]
+dropouts = [time + -time % 300 for time in dropouts]
+check("five restarts", dropouts, Fraction(1_035_900, DAY), "Dropouts repeat every 1h 35m.")
 
 turns = [
     2, 3, 4, 7, 8, 9, 13, 16, 17, 18, 20, 21, 23, 24, 31, 34, 36, 39, 41, 45, 47, 52, 54, 55, 57,
