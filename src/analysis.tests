@@ -191,6 +191,51 @@ test "a daily job with an hour of retries is daily, even if it's only watched by
   expect rhythm_around(gap, dropouts, monitoring).beat.period.is_near(F64(day), 1.0)
 }
 
+type Reboots = at_random | by_thirds | nightly | each_morning
+
+// The period of a timer that restarts up to 15 times, and its runs, which have 20 turns or more.
+fn rebooted_timer(kind: Reboots, edit rng: Rng) -> (Int, List<List<Time>>) {
+  period = match kind {
+    :at_random | :by_thirds => rng.between(40 * minute, 3 * hour)
+    :nightly => rng.between(31, 68) * minute
+    :each_morning => rng.between(31 * minute, 40 * minute)
+  }
+
+  var runs = List<List<Time>>(), start = period
+  for count in 1..=rng.between(6, 16) {
+    turns = match kind {
+      :at_random | :by_thirds => rng.between(20, 30)
+      :nightly => (day - 1) / period
+      :each_morning => 14 * hour / period
+    }
+
+    runs.push(List<Time>.filled_by(turns, turn => start + turn * period))
+    start = match kind {
+      :at_random => start + turns * period + rng.below(period)
+      :by_thirds => start + turns * period + rng.between(1, 2) * period / 3
+      :nightly | :each_morning => count * day + period
+    }
+  }
+
+  (period, runs)
+}
+
+test "a timer with runs of 20 turns gets its spacing, however often or evenly it restarts" {
+  set_time_limit(120s)
+  (kind, tick, is_lossy) = (each(Reboots.all), each(1, minute, 5 * minute), each(false, true))
+  var rng = random.new(tick + 100 * Int(kind) + 10 * Int(is_lossy) + each(0..3))
+  (period, runs) = rebooted_timer(kind, edit rng)
+  expiries = runs.flat_map(run => run)
+  monitoring = monitored([(0, expiries[expiries.size - 1] + period)])
+  trial = Trial(expiries, monitoring, tick, is_lossy, edit rng)
+  rhythm = rhythm_around(period, trial.dropouts, monitoring)
+  expect rhythm.beat.period.is_near(F64(period), 0.01 * F64(period))
+
+  // One run is red.
+  overlooked = trial.overlooked(rhythm)
+  expect runs.any(run => not overlooked.any(time => run[0] <= time < run[run.size - 1] + period))
+}
+
 // Logs a timer by checks every five minutes, and searches at the resolution that's detected.
 fn rhythm_of_busy(expiries: [Time], monitoring: Monitoring) -> Rhythm {
   dropouts = polled(expiries, 5 * minute, 2 * second)
