@@ -12,10 +12,12 @@
 1. Every dropout appears exactly once, on its own branch's spiral, at its own time.
 2. Time that nobody monitored is blank, and time that somebody monitored isn't.
 3. No rhythm is announced unless it beats every shuffled record, both as a trial period and as the
-   period that's announced. A tie loses, and so does a narrow win whose fitted period loses.
+   period that's announced. A tie loses, and so does a narrow win whose fitted period loses. If a
+   period is scored by a timer's runs, shuffles get the same search for runs, and it beats those too.
 4. When a period and its multiples explain the same dropouts, I'm told the true spacing, however
    coarsely the times were logged, down to two ticks.
-5. My monitoring hours, a flapping link or rounded times don't pass for a rhythm. The limit is that
+5. My monitoring hours, a flapping link or rounded times don't pass for a rhythm, and random dropouts
+   don't pass for a timer that pauses or restarts, even if they're busier by day. The limit is that
    storms under very short spans may beat the shuffles too often.
 6. My monitor's polling, every minute or every five, passes for a rhythm no more often than a random
    record does. There are two limits. A busy five-minute log may be called 5m, even over a longer
@@ -23,7 +25,9 @@
 7. The same files and seed give the same chart.
 8. The summary counts as many repeats as there are red dots, and a rhythm has at least three.
 9. A timer that restarts between runs of 20 turns or more is never given a fraction of its period.
-   The limit is runs with only a handful of repeats, as when half are missed or unmonitored.
+   The limit is runs with only a handful of repeats, as when half are missed or unmonitored. Unless
+   it has dozens of restarts or only a few ticks, it's announced at its own spacing, to within
+   1%, with one run red. Rule 3 comes first.
 10. Each caution appears exactly when its conditions hold, and changes no verdict, period or dot.
     A doubtful branch gets none on polling.
 11. A log of many branches with no timers shows a rhythm no more often than one random record does,
@@ -77,8 +81,11 @@
 - A timer that pauses has its window widened to reach the repeats just outside it, unless other
   dropouts are likely to be that near by chance. Its quiet turns count as monitored repeats.
 - Restarts are only supposed if one run has 20 turns, and the runs explain the dropouts clearly
-  better than a single beat does. If one run then can't beat the shuffles, the single beat stays
-  only if its period is within a twentieth of theirs.
+  better than a single beat does. If they then can't beat the shuffles, the single beat stays only
+  if its period is within a twentieth of theirs.
+- A timer's runs are only scored together if one has 10 repeats, and a sixth of the monitored turns
+  have one. Otherwise the red run has to beat the shuffles by itself. The summary's best score and
+  the plot are always those of the trial periods.
 - A burst is timed by its first dropout, and its gaps are measured in monitored time. A `--burst` of
   two ticks or more is rounded down to whole ticks, and any is cut to a quarter of `--shortest`.
   Every dropout of a burst is still drawn.

@@ -162,15 +162,20 @@ misses and other dropouts. So a job on weekdays is 1d, and not 7d. The limits ar
 
 ## Timers that restart
 A router's timer begins again when it reboots. If the repeats keep one spacing for runs of 20 turns
-or more, and only jump between runs, that spacing is reported, and not a fraction that passes
-through every run. One run is red, along with any that are in step with it. The limits are:
+or more, and only jump between runs, that spacing is reported, though it may be 1% off. It isn't
+given a fraction that passes through every run, or the day between nightly reboots. One run is red,
+along with any that are in step with it, or nearly.
 
-- Shorter runs may not settle it, and may get a fraction of the period. So may runs in which half of
-  the repeats are missed or unmonitored, if that leaves only a handful.
-- The red repeats have to beat the shuffles by themselves. If they can't, as with a timer of a few
-  ticks in a short record, a fraction gives way to "No rhythm found".
-- Jumps of a tick or two, or dozens of restarts, can leave the period about 1% off. With that many,
-  it's now and then a multiple.
+The other runs count towards the fitted period's score, less a price for each jump. That score has
+to beat the shuffles, and as many more that are searched for runs in the same way. The limits are:
+
+- Shorter runs may not settle it, and may get a fraction of the period, a longer one or none. So may
+  runs in which half of the repeats are missed or unmonitored, if that leaves only a handful.
+- A timer of a few ticks may get no rhythm, or a period that's further off. In a busy five-minute
+  log, a weak timer may be called 5m.
+- With dozens of restarts, it may get a multiple or no rhythm.
+- Its best trial period has to beat the shuffles too, and that takes no account of restarts. So it
+  may get no rhythm if it often misses among many other dropouts.
 
 ## What's proved
 The proofs are about runs that finish, so they don't rule out a crash. They also leave out four
@@ -185,8 +190,9 @@ These are proved:
 
 - **Beating the shuffles.** A rhythm is announced exactly when the best trial period and the fitted
   one both score above every shuffle. The fitted period is the one that's announced, and its score
-  is checked on every run. That the shuffles get the same search as the record, and are a fair
-  stand-in for chance, is only tested.
+  is checked on every run. If that's the score of a timer's runs, it also beats as many shuffles
+  again. That the shuffles get the same search as the record, for periods and for runs, and are a
+  fair stand-in for chance, is only tested.
 - **Busy five-minute logs.** If such a log beats its shuffles, it's searched again at five-minute
   ticks, and a period from that search has to beat shuffles of those ticks too. When that search is
   run, and whether its period is used, is only tested. A fraction of the first period may be
@@ -224,10 +230,10 @@ The compiler also checks that the search and the drawing use no clock, file or u
 - A planted timer is found among noise, and its multiples and fractions lead back to it.
 - A timer that pauses by day, at weekends or irregularly gets its own spacing, with all its repeats
   red. A daily job with an hour of retries gets 1d.
-- A timer that restarts between long runs keeps its spacing. So does one that only misses often, or
-  whose other turns weren't monitored. But REVIEWS.md has logs in whole minutes, with five restarts
-  or more, that get no rhythm or too long a period.
-- Office hours, flapping, bad days and times in whole minutes seldom pass for a rhythm.
+- A timer that restarts between long runs keeps its spacing, with one run red, whether that's at
+  random or on a schedule. One that only misses often keeps it too, and so does one whose other
+  turns weren't monitored.
+- Office hours, flapping, bad days, busy daytimes and times in whole minutes seldom pass for a rhythm.
 - Polling seldom passes for a rhythm, even with late stamps or short spans, and a polled timer gets
   its true spacing down to two ticks.
 - The dots, their colors and the blank stretches are right, as read back from the SVG of 68 records.

@@ -5,6 +5,7 @@ import ./bursts { Bursts }
 import ./folding { Peak, Range, Search }
 import ./monitoring { Monitoring, Time, is_covered }
 import ./polling
+import ./restarts
 import ./rhythm { Rhythm }
 import ./score { Score }
 import ./shuffles
@@ -85,10 +86,38 @@ fn Settings.bursts(self, dropouts: [Time], monitoring: Monitoring) -> Bursts {
   Bursts(dropouts, monitoring, @resolution, @burst_gap())
 }
 
-fn fit_rhythm(bursts: Bursts, rough: Beat, settings: Settings, to_beat: Score) -> Rhythm {
-  claim result.is_from(bursts)
+// What shuffles score when they're searched for a timer that restarts, as the record is.
+fn restart_scores(bursts: Bursts, settings: Settings) -> List<Score> {
+  claim result.size == settings.shuffles
 
-  Rhythm.of(spacing.true_spacing(bursts.record(), rough, settings.burst_gap(), to_beat), bursts)
+  (monitoring, tick) = (bursts.log.monitoring, bursts.log.tick)
+  var rng = random.new(settings.seed), scores = List<Score>()
+  for _ in 0..settings.shuffles {
+    scattered = shuffles.scatter(bursts.starts.size, monitoring, bursts.gap, tick, edit rng)
+    times = shuffles.round(scattered, monitoring, tick)
+    scores.push(restarts.best_score(Record { ..bursts.record(), times }))
+  }
+
+  scores
+}
+
+// True if the rhythm is from these bursts, and has its own beat's score unless it also beats
+// shuffles that may restart.
+spec fn is_earned(rhythm: Rhythm, bursts: Bursts, settings: Settings) -> Bool {
+  rhythm.is_from(bursts)
+    and (rhythm.score == bursts.record().score(rhythm.beat)
+      or restart_scores(bursts, settings).all(score => rhythm.score > score))
+}
+
+// If the timer restarts, the beat only passes through one run, and the others count against it. So
+// it's scored by them all, if shuffles that get the same chance don't do as well.
+fn fit_rhythm(bursts: Bursts, rough: Beat, settings: Settings, to_beat: Score) -> Rhythm {
+  claim is_earned(result, bursts, settings)
+
+  beat = spacing.true_spacing(bursts.record(), rough, settings.burst_gap(), to_beat)
+  by_beat = Rhythm.of(beat, bursts)
+  by_runs = by_beat.scored_by_runs(bursts) else return by_beat
+  if by_runs.beats(restart_scores(bursts, settings)) { by_runs } else { by_beat }
 }
 
 // Each shuffle gets the same search, so it has as many chances to be lucky as the record had.
@@ -120,7 +149,7 @@ pub fn fresh_scores(
 
 fn analyze_at_resolution(dropouts: [Time], given: Monitoring, settings: Settings) -> Analysis {
   claim result.settings == settings
-  claim if result.fit is some(fit) { fit.is_from(settings.bursts(dropouts, given)) }
+  claim if result.fit is some(fit) { is_earned(fit, settings.bursts(dropouts, given), settings) }
 
   var rng = random.new(settings.seed)
   bursts = settings.bursts(dropouts, given)
@@ -156,7 +185,11 @@ fn timer_behind_polls(
   fit: Rhythm,
 ) -> Rhythm? {
   claim if result is some(timer) {
-    timer.is_from(settings.at_five_minutes().bursts(dropouts, monitoring))
+    is_earned(
+      timer,
+      settings.at_five_minutes().bursts(dropouts, monitoring),
+      settings.at_five_minutes(),
+    )
   }
 
   // It beats as many shuffles of those ticks as were asked for.
@@ -192,7 +225,11 @@ fn fraction_behind_polls(
   to_beat: Score,
 ) -> Rhythm? {
   claim if result is some(timer) {
-    timer.is_from(settings.at_five_minutes().bursts(dropouts, monitoring))
+    is_earned(
+      timer,
+      settings.at_five_minutes().bursts(dropouts, monitoring),
+      settings.at_five_minutes(),
+    )
   }
 
   coarse = settings.at_five_minutes()
@@ -216,8 +253,9 @@ pub fn analyze(dropouts: [Time], monitoring: Monitoring, settings: Settings) -> 
 
   // However the period was come by, it's judged by its own score on these dropouts.
   claim if result.fit is some(fit) {
-    fit.is_from(settings.bursts(dropouts, monitoring))
-      or fit.is_from(settings.at_five_minutes().bursts(dropouts, monitoring))
+    coarse = settings.at_five_minutes()
+    is_earned(fit, settings.bursts(dropouts, monitoring), settings)
+      or is_earned(fit, coarse.bursts(dropouts, monitoring), coarse)
   }
 
   claim if result.fit is some(fit) {

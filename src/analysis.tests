@@ -378,6 +378,35 @@ fn expect_few_alarms(suspect: Int, monitoring: Monitoring, log: fn(Int) -> (List
   expect alarms <= 8
 }
 
+// Runs would have to score well over 10.00 to beat the shuffles of a full search.
+test "random dropouts that are busier by day seldom pass for a rhythm, or for a timer's runs" {
+  set_time_limit(120s)
+  (monitoring, tick, count) = (nonstop(7), each(1, 5 * minute), each(40, 300))
+  expect_few_alarms(97 * minute, monitoring, seed => {
+    dropouts = polled(noise(office_hours(7), count, seed) + noise(monitoring, 10, -seed), tick)
+    bursts = settings(10 * minute, day, tick).bursts(dropouts, monitoring)
+    expect restarts.best_score(bursts.record()) < 1000
+    (dropouts, tick)
+  })
+}
+
+// Bursts that are this crowded keep to every other tick for a long time, by chance.
+test "shuffles have the same chance as the record to pass for a timer that restarts" {
+  set_time_limit(120s)
+  var with_runs = 0, alarms = 0
+  for seed in 100..140 {
+    var rng = random.new(-seed)
+    chosen = Settings { ..settings(10 * minute, hour, minute), seed }
+    dropouts = shuffles.scatter(140, monitored([(0, 5 * hour - 1)]), 2 * minute, minute, edit rng)
+    bursts = chosen.bursts(polled(dropouts, minute), monitored([(minute, 5 * hour)]))
+    score = restarts.best_score(bursts.record())
+    with_runs += Int(score > 0)
+    alarms += Int(restart_scores(bursts, chosen).all(other => score > other))
+  }
+
+  expect with_runs >= 20 and alarms <= 8
+}
+
 test "polling passes for a rhythm no more often than luck allows, however late the stamps" {
   set_time_limit(120s)
   (tick, late) = (each(minute, 5 * minute), each(0, second, 5 * second))

@@ -1,6 +1,7 @@
 // A timer that restarts keeps its spacing within each *run* of repeats, and jumps between runs. No
 // one beat passes through them all, but a fraction of the period may, or a period that's a bit off.
 import ./beat { Beat, Hit, Record }
+import ./gaps
 import ./monitoring { Monitoring, Span, Time }
 import ./score { Contrast, Score, min_repeats }
 import ./spacing { every_nth, line_cost }
@@ -116,7 +117,7 @@ fn contrast_in(record: Record, stretch: Span, beat: Beat) -> Contrast {
 }
 
 // One way to explain the record. Its merit can be compared with the score of a single beat.
-data Account { runs: List<Run>, columns: Int, merit: F64 }
+data Account { runs: List<Run>, columns: Int, hit_rate: F64, merit: F64 }
 
 // Each run's beat pays for being picked out of `phases` others, and each jump for when it falls. Or
 // else a timer that only misses often would be cut wherever luck left every other turn empty.
@@ -141,7 +142,8 @@ fn Account.new(
     other_cells: parts.sum(part => part.other_cells),
   }
 
-  Account { runs, columns: beat.columns, merit: F64(whole.score()) - cost }
+  hit_rate = F64(whole.hits) / F64(whole.cells)
+  Account { runs, columns: beat.columns, hit_rate, merit: F64(whole.score()) - cost }
 }
 
 // For jumps by whole turns of the steady beat, which leave each run on a line of its multiple. All
@@ -201,6 +203,44 @@ fn at_median_gap(record: Record, steady: Beat) -> Beat? {
   Beat { ..steady, period, columns: (period / steady.window()).to_int_clamped(2, most) }
 }
 
+// The turns from one restart to the next, in the run that has the most.
+fn most_turns(record: Record, runs: [Run], period: F64) -> F64 {
+  longest =
+    stretches(record, runs).map(stretch => stretch.length()).max() else panic("there are runs")
+  (F64(longest) / period).round() + 1.0
+}
+
+// A timer that pauses and misses still drops the link on this share of its turns, and this many
+// times in a long run. A daily job's retries are fewer.
+const least_hit_rate = 1.0 / 6.0
+const least_hits = 10
+
+// The best account that the gaps lead to, if it's of a timer that restarts. It doesn't start from
+// the steady beat, which may be far too long. So a shuffle can be searched in just the same way.
+fn account_from_gaps(record: Record) -> Account? {
+  accounts = narrowing_accounts(record, try gaps.likely_beat(record))
+  best = try accounts.max_by(account => account.merit)
+  is_timer = best.hit_rate >= least_hit_rate and best.runs.any(run => run.size >= least_hits)
+  has_long_run = most_turns(record, best.runs, try common_period(best.runs)) >= long_run
+  if is_timer and best.runs.size > 1 and has_long_run { best } else { none }
+}
+
+fn Account.score(self) -> Score { @merit.round().to_int_clamped(0) }
+
+// What the record's runs score together, less the cost of their jumps, at any period.
+pub fn best_score(record: Record) -> Score {
+  account_from_gaps(record).map(best => best.score()) else 0
+}
+
+// The same, if their period is within 1% of this one.
+pub fn score_at(record: Record, period: F64) -> Score {
+  claim result == 0 or result == best_score(record)
+
+  best = account_from_gaps(record) else return 0
+  own = common_period(best.runs) else return 0
+  if (own - period).abs() <= 0.01 * period { best.score() } else { 0 }
+}
+
 // The account that explains the record best, if the steady beat doesn't do as well without a jump.
 fn best_account(record: Record, steady: Beat) -> Account? {
   tally = record.tally(steady)
@@ -211,6 +251,7 @@ fn best_account(record: Record, steady: Beat) -> Account? {
   }
 
   if at_median_gap(record, steady) is some(beat) { accounts += narrowing_accounts(record, beat) }
+  if account_from_gaps(record) is some(account) { accounts.push(account) }
 
   best = try accounts.max_by(account => account.merit)
   if best.runs.size > 1 and best.merit > F64(tally.contrast.score()) { best } else { none }
@@ -220,8 +261,7 @@ fn best_account(record: Record, steady: Beat) -> Account? {
 pub fn beat_of_one_run(record: Record, steady: Beat, to_beat: Score) -> Beat? {
   Account { runs, columns, .. } = try best_account(record, steady)
   var period = try common_period(runs)
-  longest = try stretches(record, runs).map(stretch => stretch.length()).max()
-  turns = (F64(longest) / period).round() + 1.0
+  turns = most_turns(record, runs, period)
   if turns < long_run { return none }
 
   // The steady beat was fitted over a longer time, so it's more exact if the runs agree with it.
@@ -237,7 +277,8 @@ pub fn beat_of_one_run(record: Record, steady: Beat, to_beat: Score) -> Beat? {
   beats = runs.map(run => Beat { anchor: anchor_through(run, period), period, columns })
   best = record.tighten(try beats.max_by(beat => record.score(beat)))
 
-  // One run may be too little to top `to_beat`. A period that's a bit off is then better than no
+  // The runs may be too little to top `to_beat`. A period that's a bit off is then better than no
   // rhythm, though a fraction isn't.
-  if record.score(best) <= to_beat and error < period / long_run { none } else { best }
+  is_weak = max(record.score(best), score_at(record, period)) <= to_beat
+  if is_weak and error < period / long_run { none } else { best }
 }

@@ -3,7 +3,8 @@ import ./beat { Beat, Hit, are_separate }
 import ./bursts { Bursts }
 import ./monitoring { Time }
 import ./polling { Log }
-import ./score { Score }
+import ./restarts
+import ./score { Score, min_repeats }
 import ./spacing { fit_no_multiple }
 
 // Monitoring had `chances` to see a repeat. `repeats` has those that it saw, as they were logged.
@@ -19,13 +20,16 @@ pub type Rhythm {
   claim @score == 0 or @repeats.size >= 3
   claim fit_no_multiple(@repeats)
 
-// True if the rhythm has the score of its own beat, and each repeat is a dropout on that beat.
+// True if the rhythm has the score of its own beat, or of the runs at its period, and each repeat
+// is a dropout on that beat.
 pub spec fn Rhythm.is_from(self, bursts: Bursts) -> Bool {
-  @score == bursts.record().score(@beat) and every repeat in @repeats {
-    bursts.log.stamps.has(repeat.time) and any start in bursts.starts {
-      start == bursts.log.searched_time(repeat.time) and @beat.is_in_window(repeat.turn, start)
+  (@score == bursts.record().score(@beat)
+      or @score == restarts.score_at(bursts.record(), @beat.period))
+    and every repeat in @repeats {
+      bursts.log.stamps.has(repeat.time) and any start in bursts.starts {
+        start == bursts.log.searched_time(repeat.time) and @beat.is_in_window(repeat.turn, start)
+      }
     }
-  }
 }
 
 // Takes each hit back from the time that was searched to the time that was logged.
@@ -46,6 +50,14 @@ pub fn Rhythm.of(beat: Beat, bursts: Bursts) -> Rhythm {
   tally = bursts.record().tally(beat)
   repeats = as_logged(tally.hits, bursts.log)
   Rhythm { beat, score: tally.contrast.score(), repeats, chances: tally.contrast.cells }
+}
+
+// The same rhythm with the score of all its timer's runs, if it restarts and that's higher.
+pub fn Rhythm.scored_by_runs(self, bursts: Bursts) -> Rhythm? {
+  claim if result is some(rhythm) and @is_from(bursts) { rhythm.is_from(bursts) }
+
+  score = restarts.score_at(bursts.record(), @beat.period)
+  if score > @score and @repeats.size >= min_repeats { Rhythm { ..self, score } } else { none }
 }
 
 // A tie loses.

@@ -56,3 +56,11 @@ pub fn scatter(
 
   times
 }
+
+// Moves each time of a shuffle to the middle of its tick, where a polled record's times are.
+pub fn round(times: [Time], monitoring: Monitoring, tick: Int) -> List<Time> {
+  times.map(time => {
+    reading = monitoring.reading_at(time) else panic("a shuffle's times are monitored")
+    monitoring.time_at(reading - reading % tick + tick / 2)
+  })
+}

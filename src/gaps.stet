@@ -1,0 +1,66 @@
+// Guesses a timer's period from the gaps between dropouts, which restarts hardly disturb.
+import ./beat { Beat, Record }
+import ./monitoring { Time }
+
+// Other dropouts may come between two repeats, so gaps are taken to this many later ones.
+const neighbors = 8
+
+fn sorted_gaps(times: [Time]) -> List<Int> {
+  var gaps = List<Int>()
+  for at, time in times {
+    for later in times[at + 1..].first_items(neighbors) { gaps.push(later - time) }
+  }
+
+  gaps.sorted()
+}
+
+// Each gap begins a bunch, with those that are up to `width` longer. Chance makes one `usual` in
+// size.
+data Bunches { width: Int, sizes: List<Int>, usual: F64 }
+
+fn Bunches.new(record: Record, gaps: [Int], width: Int) -> Bunches {
+  var sizes = List<Int>(), end = 0
+  for at, gap in gaps {
+    while end < gaps.size and gaps[end] <= gap + width { end += 1 }
+    sizes.push(end - at)
+  }
+
+  usual = F64(record.times.size).powi(2) * F64(width + record.tick) / F64(record.monitoring.total)
+  Bunches { width, sizes, usual }
+}
+
+fn Bunches.fullest(self) -> F64 { F64(@sizes.max() else panic("there are gaps")) }
+
+// How unlikely chance is to make the fullest, as a log-likelihood ratio.
+fn Bunches.surprise(self) -> F64 {
+  excess = @fullest() - @usual
+  if excess > 0.0 { @fullest() * (@fullest() / @usual).ln() - excess } else { 0.0 }
+}
+
+// A timer makes about as many gaps of one turn as of two or three. The lag between two branches
+// with the same timer makes half as many.
+const nearly_as_full = 0.7
+
+// A beat at the shortest gap that's about as common as any. Its anchor means nothing.
+pub fn likely_beat(record: Record) -> Beat? {
+  gaps = sorted_gaps(record.times)
+  if gaps.is_empty() { return none }
+
+  var best = Bunches(record, gaps, record.resolution), width = 2 * record.resolution
+  while 2 * width * record.times.size <= record.monitoring.total {
+    wider = Bunches(record, gaps, width)
+    if wider.surprise() > best.surprise() { best = wider }
+    width *= 2
+  }
+
+  Bunches { sizes, usual, .. } = best
+  first =
+    try sizes.find_where(size => F64(size) - usual >= nearly_as_full * (best.fullest() - usual))
+
+  // That bunch may only catch the near side of the gaps, and one that overlaps it the rest.
+  start = first + try sizes[first..first + sizes[first]].find_max_by(size => size)
+  period = gaps[start..start + sizes[start]].sum(gap => F64(gap)) / F64(sizes[start])
+  most = record.ticks_in(period)
+  if most < 2 { return none }
+  Beat { anchor: 0.0, period, columns: (period / F64(2 * best.width)).to_int_clamped(2, most) }
+}
