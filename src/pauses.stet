@@ -1,6 +1,5 @@
 // A timer that pauses keeps its beat, but only drops the link in *stretches* of turns. If those
-// come on a timetable, such as by day, the repeats also fall on a few lines of a much longer
-// period.
+// keep to a timetable, such as by day, the repeats also fall on a few lines of a longer period.
 import ./beat { Beat, Record }
 import ./score { Contrast, Score }
 
@@ -23,12 +22,27 @@ fn turns_of(record: Record, beat: Beat) -> List<Turn> {
 
 fn hit_rate(turns: [Turn]) -> F64 { F64(turns.count(turn => turn.is_hit)) / F64(turns.size) }
 
+// The turns that come `lag` after a repeat, against the others.
+fn after_repeats(turns: [Turn], lag: Int) -> Contrast {
+  (earlier, later) = (turns[..turns.size - lag], turns[lag..])
+  var hits = 0
+  for at, turn in earlier { hits += Int(turn.is_hit and later[at].is_hit) }
+  cells = earlier.count(turn => turn.is_hit)
+  other_hits = later.count(turn => turn.is_hit) - hits
+  Contrast { hits, cells, other_hits, other_cells: F64(earlier.size - cells) }
+}
+
 // True if the beat's turns only favor these `lines` of `step` times its period because the timer
 // pauses. It's taken to be active on any line that's clearly fuller than the rest.
 pub fn is_timetable(record: Record, beat: Beat, step: Int, lines: [Int]) -> Bool {
   turns = turns_of(record, beat)
   full = hit_rate(turns.filter(turn => lines.has(turn.number.floor_mod(step))))
   rest = hit_rate(turns.filter(turn => not lines.has(turn.number.floor_mod(step))))
+
+  // A timer that restarts may also draw lines side by side, but only one at a time.
+  next = after_repeats(turns, 1)
+  if F64(next.hits) < F64(next.cells) * full / 3.0 { return false }
+
   var active = Set<Int>()
   for line, its_turns in turns.group_by(turn => turn.number.floor_mod(step)) {
     if hit_rate(its_turns) > rest + (full - rest) / 4.0 { active.add(line) }
@@ -48,13 +62,7 @@ const clear_pattern = 200
 // True if a repeat makes another more likely, on the next turn or as far ahead as a week has days.
 fn does_pause(turns: [Turn]) -> Bool {
   for lag in 1..min(8, turns.size) {
-    (earlier, later) = (turns[..turns.size - lag], turns[lag..])
-    var hits = 0
-    for at, turn in earlier { hits += Int(turn.is_hit and later[at].is_hit) }
-    cells = earlier.count(turn => turn.is_hit)
-    other_hits = later.count(turn => turn.is_hit) - hits
-    contrast = Contrast { hits, cells, other_hits, other_cells: F64(earlier.size - cells) }
-    if contrast.score() > clear_pattern { return true }
+    if after_repeats(turns, lag).score() > clear_pattern { return true }
   }
 
   false

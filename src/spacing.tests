@@ -48,6 +48,13 @@ test "two branches with the same timer don't shorten it, unless they alternate e
   expect is_about(spacing_from(F64(period), expiries, others, nonstop(5)), expected)
 }
 
+test "short runs on lines that lie side by side aren't taken for a timer that pauses" {
+  expiries =
+    List<Time>.filled_by(60, turn => turn * period + [2, 0, 4, 1, 3][turn / 12] * period / 16)
+  found = spacing_from(F64(period / 16), expiries, [], monitored([(0, 60 * period)]))
+  expect is_about(found, period)
+}
+
 test "turns that were never monitored aren't supposed to have repeats" {
   expiries = List<Time>.filled_by(10, d => d * day + 10 * hour)
   expect is_about(spacing_from(F64(12 * hour), expiries, [], office_hours(10)), day)
