@@ -184,6 +184,40 @@ test "a log with names gets a line and a panel for each branch" with scenarios {
   })
 }
 
+const milliseconds =
+  "spiral: every name is three digits. If those are milliseconds, write a dot for the comma.\n"
+
+test "names that may all be milliseconds get a hint, and nothing else changes" with scenarios {
+  with_tool(() => {
+    write_file("digits", log.replace("Leeds", "005").replace("York", "990"))
+    write_file("letters", log.replace("Leeds", "Ayr").replace("York", "Ely"))
+    write_file("named-spans", "0,3600\n7200,10800\n0,10800,Hull\n")
+    write_file("bad-spans", "0,000,10800,000\n")
+    rest = each(
+      "spans {quick}",
+      "named-spans {quick}",
+      "spans {quick} --branch Ayr",
+      "spans --branch Bath",
+      "bad-spans",
+    )
+
+    plain = run_command("letters {rest}")
+    hinted = run_command("digits {rest.replace("Ayr", "005")}")
+    expect hinted.exit_code == plain.exit_code
+    expect hinted.stdout == plain.stdout.replace("Ayr", "005").replace("Ely", "990")
+    expect hinted.stderr == milliseconds + plain.stderr.replace("Ayr", "005").replace("Ely", "990")
+  })
+}
+
+test "there's no such hint unless every dropout's name is three digits" with scenarios {
+  with_tool(() => {
+    write_file("digit-spans", "0,10800\n0,10800,123\n")
+    other = each("", ",", ",12", ",1234", ",12a", ",+12", ",1.2", ",1 2", ",١٢٣", ",１")
+    write_file("some", each("", "100,123\n200{other}\n", "100{other}\n200,123\n"))
+    expect not run_command("some digit-spans --shortest 1h").stderr.contains("milliseconds")
+  })
+}
+
 test "--zone has to name a zone" with scenarios {
   with_tool(() => {
     for name in ["Europe/Leeds", "europe/london", "localtime", "+01:00"] {

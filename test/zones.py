@@ -172,6 +172,25 @@ for dropouts, span, options, code, messages in [
     assert (result.returncode, result.stdout) == (code, ""), result
     assert all(message in result.stderr for message in messages), result
 
+# Milliseconds after a comma are read as names, with a hint.
+start = at("2026-03-02T00:15:00Z")
+names = ["123", "005", "871", "440", "096", "502", "317", "768"]
+dropouts = [f"{local(start + 5820 * turn, 'UTC')},{name}" for turn, name in enumerate(names)]
+spans = ["2026-03-02 00:00:00,2026-03-02 12:00:00"]
+result = run(dropouts, spans, "--zone", "Europe/London", "--shuffles", "19", "-o", "chart.svg")
+hint = "spiral: every name is three digits. If those are milliseconds, write a dot for the comma.\n"
+assert (result.returncode, result.stdout) == (0, ""), result
+assert result.stderr.startswith(hint + "Branches with a rhythm: 0 of 8.\n"), result
+
+# It comes before a long search, and before the warning of one.
+for options in [[], ["--branch", "123"]]:
+    command = [*result.args, "--shortest", "1s", *options]
+    command[command.index("19")] = "9999"
+    with subprocess.Popen(command, stderr=subprocess.PIPE, text=True) as search:
+        first, second = search.stderr.readline(), search.stderr.readline()
+        search.kill()
+    assert first == hint and "this will take a while" in second, (first, second)
+
 # Shuffled logs across each change of the clocks, with a gap in monitoring that ends at the change.
 # A time that came twice is refused until it has one of the offsets that the message gives.
 rng = random.Random(1)
