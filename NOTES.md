@@ -108,6 +108,8 @@
 - Both files are checked in full, even with `--branch`. A time or a span that can't be read is
   reported before a missing or empty name, and the dropouts' file before the spans'.
 - `TIME,#12` is the branch `#12`. A `#` only starts a comment before the name's comma.
+- The hint on milliseconds is printed once the dropouts are read, so it also comes before a refusal
+  of the spans or of `--branch`. The names of spans don't count.
 - A span with a name needs its commas. A name's case, and the spaces inside it, are kept.
 - A panel with no rhythm, or a doubtful one, is wound at its best trial period, whose length isn't
   given. A branch that's too short is wound at half of its record, and has no score plot.

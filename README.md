@@ -78,6 +78,11 @@ A name runs to the end of its line, less the spaces around it, so it may hold a 
 matters. A span without a name is for every branch, and a name in either file makes a branch. If
 there are any names, each dropout needs one, and each branch needs a span.
 
+A name may be a number, so `2026-03-02 00:15:00,123` is a dropout of the branch `123`. If every
+dropout's name is three digits, this is printed before the search, and nothing else changes:
+
+    spiral: every name is three digits. If those are milliseconds, write a dot for the comma.
+
 Each branch is searched alone, with its own bursts, polling and defaults. But many branches give
 luck many chances, so a rhythm is only announced if it also clears a higher bar. One that misses it
 is *doubtful*, and gets no period, red dots or caution on polling. Rhythms are listed first, by
@@ -246,5 +251,6 @@ The compiler also checks that the search and the drawing use no clock, file or u
 - A log in local times gets the summary and the chart of the same moments in UTC, but for the times
   that are shown. That's tried with branches, and across both changes of the clocks in three zones.
 - A caution changes nothing in the chart below the evidence.
+- The hint on milliseconds comes first, and only if every dropout's name is three digits.
 - The same seed gives the same chart, on one core or several.
 - The chart never replaces an input, even through a link.

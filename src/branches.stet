@@ -26,6 +26,13 @@ pub fn Files.unmonitored(self) -> Text? {
   @names().first_where(name => not watched.has(name))
 }
 
+// True if the names could all be milliseconds, which some loggers write as in 00:15:00,123.
+pub fn may_be_milliseconds(dropouts: [Line<Time>]) -> Bool {
+  not dropouts.is_empty() and dropouts.all(line => {
+    line.name is some(name) and name.size == 3 and name.bytes.all(byte => byte.is_digit())
+  })
+}
+
 // What files with only one branch's lines would hold.
 pub data Branch { dropouts: List<Time>, monitoring: Monitoring }
 

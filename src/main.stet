@@ -72,6 +72,9 @@ fn load_zone(options: Options) -> Zone? {
     else fail Failure { exit_code: cannot_start, message: "no time zone is named \"{name}\"" }
 }
 
+const milliseconds_hint =
+  "spiral: every name is three digits. If those are milliseconds, write a dot for the comma."
+
 fn load_files(options: Options, clocks: Zone?) -> Files {
   claim if succeeds {
     any input.dropouts(_, _) returned listed { result.dropouts == listed }
@@ -79,10 +82,11 @@ fn load_files(options: Options, clocks: Zone?) -> Files {
   }
 
   (dropouts, spans) = (options.dropouts.path(), options.spans.path())
-  files = Files {
-    dropouts: load(dropouts, text => input.dropouts(text, clocks)),
-    spans: load(spans, text => input.spans(text, clocks)),
-  }
+  lines = load(dropouts, text => input.dropouts(text, clocks))
+
+  // The same logger's spans would be refused, so the hint can't wait for them.
+  if branches.may_be_milliseconds(lines) { io.print_error(milliseconds_hint) }
+  files = Files { dropouts: lines, spans: load(spans, text => input.spans(text, clocks)) }
 
   has_names = not files.names().is_empty()
   input.check_names(files.dropouts, is_required: has_names) catch e { fail at_line(dropouts, e) }
