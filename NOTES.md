@@ -1,12 +1,9 @@
 # Notes
 
 ## Open questions
-- **Should a local time that the clocks showed twice be guessed?** When they go back, London has
-  01:30 twice. Lines may be in any order, so nothing says which is meant, and a wrong guess would
-  break rules 1, 2 and 14. Today it's refused, and the message gives the two offsets to choose from.
-  So once a year, the lines in that hour need an offset by hand.
-- **Should a local time that the clocks skipped be moved?** Today it's refused, since it suggests
-  the wrong zone, or a monitor that doesn't follow summer time.
+- **Should a daily job with retries be 1d if little else is monitored?** With monitoring for four
+  hours a day, an hour of retries every 15m fills a quarter of it, so it's also a timer that pauses.
+  Today rule 16 wins, and it's 15m. With eight hours a day or more, it's 1d.
 
 ## Rules that must always hold
 1. Every dropout appears exactly once, on its own branch's spiral, at its own time.
@@ -41,6 +38,8 @@
     own zone is never used.
 16. A timer that pauses is announced at its own spacing, with all its repeats red, if its active
     stretches last four turns or more and fill a quarter of the monitored time. Rule 3 comes first.
+17. A local time that the clocks showed twice is refused, with the two offsets to choose from.
+18. A local time that the clocks skipped is refused, and never moved.
 
 ## Other rules
 - A shuffle scatters the bursts of dropouts at random over the monitored time.

@@ -33,6 +33,10 @@ Local times need `--zone`. Lines may be in any order, spans may overlap, and `#`
 It exits with 0 whether or not there's a rhythm, 1 for input that it can't use, 2 for a bad option
 or an unreadable file, and 3 if the chart can't be written. On four cores, a month with 500 dropouts
 takes 2 seconds, and a year with 2,000 takes 80. Raising `--shortest` cuts that in proportion.
+The gaps between spans take time too, so one far-off span, such as `0,60`, makes a long search. So
+do many branches over months, however quiet they are.
+
+A span with no length, as in `TIME,TIME` for each check, is searched but isn't painted.
 
 ## Local times
 If your monitor writes the time on the wall clock, as `2026-03-27 09:42:13`, name its zone.
@@ -59,7 +63,11 @@ refused until you add its offset, as in `2026-10-25 01:30:00+01:00`, and the mes
 to choose from. A time that the clocks skipped is refused too.
 
 The computer's own zone is never used. The zones are built in, from the IANA database that came with
-Stet, so if a country changes its rules, build again with a newer Stet.
+Stet, so if a country changes its rules, build again with a newer Stet. There are two limits:
+
+- `GMT` and `EST` have no summer time. Name a place, such as `Europe/London`, if your clock has.
+- A period is a fixed length of time. So a job that follows the wall clock may lose repeats, or get
+  a period that's slightly off 1d, when the clocks change.
 
 ## Branches
 One log can hold many branches, with a dropout as `TIME,NAME` and a span as `START,END,NAME`.
@@ -76,7 +84,8 @@ That draws a panel for each branch, with its own spiral and scores, and prints:
 
 A name runs to the end of its line, less the spaces around it, so it may hold a `#` or a comma. Case
 matters. A span without a name is for every branch, and a name in either file makes a branch. If
-there are any names, each dropout needs one, and each branch needs a span.
+there are any names, each dropout needs one, and each branch needs a span. Names that nearly match,
+such as `Leeds` and `Leeds # rebooted`, are different branches, and get no warning.
 
 A name may be a number, so `2026-03-02 00:15:00,123` is a dropout of the branch `123`. If every
 dropout's name is three digits, this is printed before the search, and nothing else changes:
@@ -112,6 +121,8 @@ The times alone can't always tell a monitor's clock from a timer, so the rule ha
 
 - Other polling intervals, or later stamps, need `--resolution`. One odd stamp is enough to undo the
   detection.
+- A monitor that drifts, as a loop with `sleep 300` does, needs `--resolution`. Without it, random
+  dropouts may be announced as a rhythm such as 5m 2s, and may get no caution.
 - A 5m timer that seldom drops the link is taken for polling. `--resolution 1m` shows it.
 - Random dropouts at a quarter or more of the five-minute checks are taken for a 5m timer, unless
   you give `--resolution 5m`. So is a longer timer that fills that many, if it's too weak to stand
@@ -148,10 +159,12 @@ as likely at one monitored moment as at another. Where monitoring ran for just 2
 as should. In such a case, distrust a score that only just wins.
 
 Only the strongest rhythm is reported. Give each branch its name, since several branches with the
-same timer can otherwise make it come out as a half or a third of its period.
+same timer can otherwise make it come out as a fraction of its period. Two timers in step may get
+their common multiple, as when one of 2h and one of 3h are called 6h.
 
 The shuffles keep their bursts `--burst` apart, so they can be as regular as a timer that's barely
-longer than that. Such a timer may need a lower `--burst`.
+longer than that. Such a timer may need a lower `--burst`. A very fast one may need a finer
+`--resolution` as well, since a dropout every 30s looks like times that are only good to 30s.
 
 ## Timers that pause
 A timer may keep its beat but go quiet for a while, as when it only drops the link by day. If its

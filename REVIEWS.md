@@ -8,6 +8,8 @@ and links; 600,000 dropouts and 3,000 branches; and three charts in a browser. N
 `-o` replaced no input. With 19 shuffles, 2 of the 408 showed a rhythm.
 
 ### Bugs, worst first
+Both have since been fixed.
+
 Both are at the default settings, and may share a cause. The timer keeps perfect time and never
 restarts, unlike those of the review below. It only drops the link from 08:00 to 18:00, as when a
 branch is in use, and the monitor runs all the time. The span follows each `awk`.
@@ -38,6 +40,8 @@ branch is in use, and the monitor runs all the time. The span follows each `awk`
    that were checked every five minutes, and to 2 of 40 that were checked every minute.
 
 ### For the owner to decide
+The owner has since decided them all, and the answers are in README.md.
+
 - **Should a monitor that drifts get a caution?** A loop of a check and `sleep 300` polls a little
   slower than 5m. Random dropouts at such checks, up to 3s slow, were announced as a rhythm in 24 of
   24 logs, such as "5m 2s". The caution needs whole minutes, so it's silent from half a second up.
@@ -64,6 +68,8 @@ cut short; and two charts in a browser. Nothing panicked, no dot was lost, and e
 agreed with Python. With 19 shuffles, 11 of the 600 showed a rhythm, where rule 11 allows 30.
 
 ### Bugs, worst first
+The first two have since been fixed, and README.md gives the third as a limit.
+
 Each is at the default settings. The `awk` prints the dropouts, and the span follows it.
 
 1. **A timer that restarts and never misses gets "No rhythm found".** This is a fortnight of a 23m
@@ -108,6 +114,8 @@ Each is at the default settings. The `awk` prints the dropouts, and the span fol
    after its warning.
 
 ### For the owner to decide
+The owner has since decided them all, and the answers are in README.md.
+
 - **Should a name that looks like part of a time be refused?** Many loggers write milliseconds as
   `2026-03-02 00:15:00,123`. With `--zone`, 44 such lines of a perfect 1h 37m timer became 43
   branches, such as `005`, and gave "Branches with a rhythm: 0 of 43" and exit code 0. Giving the
