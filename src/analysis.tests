@@ -191,6 +191,16 @@ test "a daily job with an hour of retries is daily, even if it's only watched by
   expect rhythm_around(gap, dropouts, monitoring).beat.period.is_near(F64(day), 1.0)
 }
 
+test "a job on weekdays is daily, even if it retries" {
+  set_time_limit(120s)
+  (weeks, tries) = (each(8, 12), each(1..=3))
+  jobs = List.filled_by(5 * weeks, at => (at / 5 * 7 + at % 5) * day + 2 * hour)
+  dropouts = jobs.flat_map(time => List<Time>.filled_by(tries, retry => time + retry * 30 * minute))
+  chosen = settings(30 * minute, 30 * minute, 5 * minute)
+  rhythm = analyze(dropouts, nonstop(7 * weeks), chosen).rhythm() else panic("missed")
+  expect rhythm.beat.period.is_near(F64(day), 1.0) and rhythm.repeats.size == jobs.size
+}
+
 type Reboots = at_random | by_thirds | nightly | each_morning
 
 // The period of a timer that restarts up to 15 times, and its runs, which have 20 turns or more.

@@ -71,9 +71,23 @@ const most_lines = 16
 // What a line has to add to the score, so that picking it out of `step` others wasn't just luck.
 pub fn line_cost(step: Int) -> F64 { 100.0 * (F64(step).ln() + 3.0) }
 
+// The shortest spacing at which the first of these lines is part of a timer's timetable, if there
+// is one. That may be a multiple of the period, as when a job on weekdays has retries.
+fn timer_that_pauses(record: Record, beat: Beat, step: Int, remainders: [Int]) -> Beat? {
+  offsets = remainders.map(remainder => (remainder - remainders[0]).floor_mod(step))
+  for apart in 1..step {
+    if step % apart != 0 { continue }
+    own = every_nth(beat, apart, remainders[0])
+    lines = offsets.filter(offset => offset % apart == 0).map(offset => offset / apart)
+    if lines.size > 1 and pauses.is_timetable(record, own, step / apart, lines) { return own }
+  }
+
+  none
+}
+
 // The multiple of the period whose few lines explain the dropouts best, if that's clearly better
 // than every turn does. A stray dropout on one of the other turns doesn't stop it. But if those
-// lines only show when a timer pauses, it's the spacing between them.
+// lines only show when a timer pauses, it's that timer's spacing.
 fn best_multiple(record: Record, beat: Beat) -> Beat {
   tally = record.tally(beat)
   turns = tally.turns()
@@ -103,15 +117,8 @@ fn best_multiple(record: Record, beat: Beat) -> Beat {
     }
   }
 
-  fullest = best_lines[0]
-  apart = longest_step(best_lines).gcd(best_step)
-  own = every_nth(beat, apart, fullest)
-  own_lines = best_lines.map(line => (line - fullest).floor_mod(best_step) / apart)
-  if apart == best_step or pauses.is_timetable(record, own, best_step / apart, own_lines) {
-    return own
-  }
-
-  every_nth(beat, best_step, fullest)
+  timer_that_pauses(record, beat, best_step, best_lines)
+    else every_nth(beat, best_step, best_lines[0])
 }
 
 spec fn is_common_step(turns: [Int], step: Int) -> Bool {
