@@ -5,10 +5,11 @@ import ./monitoring { Time }
 // Other dropouts may come between two repeats, so gaps are taken to this many later ones.
 const neighbors = 8
 
-fn sorted_gaps(times: [Time]) -> List<Int> {
+// From each time to each of the next `count`.
+fn sorted_gaps(times: [Time], count: Size) -> List<Int> {
   var gaps = List<Int>()
   for at, time in times {
-    for later in times[at + 1..].first_items(neighbors) { gaps.push(later - time) }
+    for later in times[at + 1..].first_items(count) { gaps.push(later - time) }
   }
 
   gaps.sorted()
@@ -41,13 +42,15 @@ fn Bunches.surprise(self) -> F64 {
 // with the same timer makes half as many.
 const nearly_as_full = 0.7
 
-// A beat at the shortest gap that's about as common as any. Its anchor means nothing.
-pub fn likely_beat(record: Record) -> Beat? {
-  gaps = sorted_gaps(record.times)
-  if gaps.is_empty() { return none }
+// The shortest bunch that's about as full as any, and its width.
+fn first_bunch(record: Record) -> (List<Int>, Int)? {
+  gaps = sorted_gaps(record.times, neighbors)
+  next = sorted_gaps(record.times, 1)
+  typical = try next.get(next.size / 2)
 
+  // A wider bunch could hold the gaps of both one turn and two.
   var best = Bunches(record, gaps, record.resolution), width = 2 * record.resolution
-  while 2 * width * record.times.size <= record.monitoring.total {
+  while 2 * width <= typical {
     wider = Bunches(record, gaps, width)
     if wider.surprise() > best.surprise() { best = wider }
     width *= 2
@@ -59,8 +62,18 @@ pub fn likely_beat(record: Record) -> Beat? {
 
   // That bunch may only catch the near side of the gaps, and one that overlaps it the rest.
   start = first + try sizes[first..first + sizes[first]].find_max_by(size => size)
-  period = gaps[start..start + sizes[start]].sum(gap => F64(gap)) / F64(sizes[start])
-  most = record.ticks_in(period)
-  if most < 2 { return none }
-  Beat { anchor: 0.0, period, columns: (period / F64(2 * best.width)).to_int_clamped(2, most) }
+  (copy gaps[start..start + sizes[start]], best.width)
+}
+
+// Beats at that bunch's mean and its median, whose anchors mean nothing. The mean suits a period
+// that falls between ticks, but other dropouts pull it away from one of whole ticks.
+pub fn likely_beats(record: Record) -> List<Beat> {
+  (bunch, width) = first_bunch(record) else return []
+  var periods: List<F64> = [bunch.sum(gap => F64(gap)) / F64(bunch.size)]
+  periods.push_unique(F64(bunch[bunch.size / 2]))
+  periods.filter_map(period => {
+    most = record.ticks_in(period)
+    if most < 2 { return none }
+    Beat { anchor: 0.0, period, columns: (period / F64(2 * width)).to_int_clamped(2, most) }
+  })
 }

@@ -218,7 +218,7 @@ const least_hits = 10
 // The best account that the gaps lead to, if it's of a timer that restarts. It doesn't start from
 // the steady beat, which may be far too long. So a shuffle can be searched in just the same way.
 fn account_from_gaps(record: Record) -> Account? {
-  accounts = narrowing_accounts(record, try gaps.likely_beat(record))
+  accounts = gaps.likely_beats(record).flat_map(beat => narrowing_accounts(record, beat))
   best = try accounts.max_by(account => account.merit)
   is_timer = best.hit_rate >= least_hit_rate and best.runs.any(run => run.size >= least_hits)
   has_long_run = most_turns(record, best.runs, try common_period(best.runs)) >= long_run
