@@ -10,12 +10,12 @@
 2. Time that nobody monitored is blank, and time that somebody monitored isn't.
 3. No rhythm is announced unless it beats every shuffled record, both as a trial period and as the
    period that's announced. A tie loses, and so does a narrow win whose fitted period loses. If a
-   period is scored by a timer's runs, shuffles get the same search for runs, and it beats those too.
+   period is scored by a timer's runs, it also beats shuffles that get the same search for runs.
 4. When a period and its multiples explain the same dropouts, I'm told the true spacing, however
    coarsely the times were logged, down to two ticks.
-5. My monitoring hours, a flapping link or rounded times don't pass for a rhythm, and random dropouts
-   don't pass for a timer that pauses or restarts, even if they're busier by day. The limit is that
-   storms under very short spans may beat the shuffles too often.
+5. My monitoring hours, a flapping link or rounded times don't pass for a rhythm. The limit is that
+   storms under very short spans may beat the shuffles too often. Allowing for pauses and restarts
+   gives random dropouts a rhythm no more often, even if they're busier by day.
 6. My monitor's polling, every minute or every five, passes for a rhythm no more often than a random
    record does. There are two limits. A busy five-minute log may be called 5m, even over a longer
    timer. And one odd stamp undoes the detection of polling.
@@ -37,7 +37,8 @@
 15. Without `--zone`, a time with no offset is refused, and I'm shown UTC with a `Z`. The computer's
     own zone is never used.
 16. A timer that pauses is announced at its own spacing, with all its repeats red, if its active
-    stretches last four turns or more and fill a quarter of the monitored time. Rule 3 comes first.
+    stretches have four monitored turns or more and fill a quarter of the monitored time. Rule 3
+    comes first. The limit is a repeat that's so far off the beat that it could be another dropout.
 17. A local time that the clocks showed twice is refused, with the two offsets to choose from.
 18. A local time that the clocks skipped is refused, and never moved.
 

@@ -172,8 +172,8 @@ active stretches last four turns or more, and fill at least a quarter of the mon
 spacing is reported, and all its repeats are red. That goes for polled logs too, and with some
 misses and other dropouts. So a job on weekdays is 1d, and not 7d. The limits are:
 
-- Where the stretches are shorter or rarer, either period may be given. A daily job with an hour of
-  retries is 1d.
+- Where the stretches are shorter or rarer, either period may be given. Only their monitored turns
+  count. A daily job with an hour of retries is 1d, unless it's only watched for a few hours a day.
 - It still has to beat the shuffles, which a few repeats among many other dropouts may not.
 - A repeat that's well off the beat may not be red, if other dropouts come as near by chance, or if
   the pauses can't be told from misses.
@@ -194,6 +194,7 @@ to beat the shuffles, and as many more that are searched for runs in the same wa
 - With dozens of restarts, it may get a multiple or no rhythm.
 - Its best trial period has to beat the shuffles too, and that takes no account of restarts. So it
   may get no rhythm if it often misses among many other dropouts.
+- If each repeat brings a second dropout, later than `--burst`, it may get a fraction or no rhythm.
 
 ## What's proved
 The proofs are about runs that finish, so they don't rule out a crash. They also leave out four

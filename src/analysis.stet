@@ -185,11 +185,8 @@ fn timer_behind_polls(
   fit: Rhythm,
 ) -> Rhythm? {
   claim if result is some(timer) {
-    is_earned(
-      timer,
-      settings.at_five_minutes().bursts(dropouts, monitoring),
-      settings.at_five_minutes(),
-    )
+    at_ticks = settings.at_five_minutes()
+    is_earned(timer, at_ticks.bursts(dropouts, monitoring), at_ticks)
   }
 
   // It beats as many shuffles of those ticks as were asked for.
@@ -225,11 +222,8 @@ fn fraction_behind_polls(
   to_beat: Score,
 ) -> Rhythm? {
   claim if result is some(timer) {
-    is_earned(
-      timer,
-      settings.at_five_minutes().bursts(dropouts, monitoring),
-      settings.at_five_minutes(),
-    )
+    at_ticks = settings.at_five_minutes()
+    is_earned(timer, at_ticks.bursts(dropouts, monitoring), at_ticks)
   }
 
   coarse = settings.at_five_minutes()
@@ -253,9 +247,9 @@ pub fn analyze(dropouts: [Time], monitoring: Monitoring, settings: Settings) -> 
 
   // However the period was come by, it's judged by its own score on these dropouts.
   claim if result.fit is some(fit) {
-    coarse = settings.at_five_minutes()
+    at_ticks = settings.at_five_minutes()
     is_earned(fit, settings.bursts(dropouts, monitoring), settings)
-      or is_earned(fit, coarse.bursts(dropouts, monitoring), coarse)
+      or is_earned(fit, at_ticks.bursts(dropouts, monitoring), at_ticks)
   }
 
   claim if result.fit is some(fit) {
