@@ -252,7 +252,8 @@ The compiler also checks that the search and the drawing use no clock, file or u
 - A timer that restarts between long runs keeps its spacing, with one run red, whether that's at
   random or on a schedule. One that only misses often keeps it too, and so does one whose other
   turns weren't monitored.
-- Office hours, flapping, bad days, busy daytimes and times in whole minutes seldom pass for a rhythm.
+- Office hours, flapping, bad days and times in whole minutes seldom pass for a rhythm. Nor do
+  random dropouts that are busier by day.
 - Polling seldom passes for a rhythm, even with late stamps or short spans, and a polled timer gets
   its true spacing down to two ticks.
 - The dots, their colors and the blank stretches are right, as read back from the SVG of 68 records.
