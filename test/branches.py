@@ -1,11 +1,10 @@
 #!/usr/bin/env python3
 # Runs the built program on logs with branches, and reads each panel of the chart back. Times are in
 # seconds after START.
-import cmath, datetime, math, os, random, re, subprocess, textwrap
+import cmath, datetime, math, random, re
 import xml.etree.ElementTree as xml
+from tool import DAY, START, SVG, dots_of, run
 
-SVG = "{http://www.w3.org/2000/svg}"
-START, DAY = 1772409600, 86400
 CENTER, INNER, OUTER = complex(205, 170), 26, 150
 
 
@@ -13,25 +12,17 @@ def stamp(time):
     return f"{datetime.datetime.fromtimestamp(START + time, datetime.timezone.utc):%FT%TZ}"
 
 
-def run(dropouts, spans, *options):
-    for name, lines in [("dropouts.txt", dropouts), ("spans.txt", spans)]:
-        with open(name, "w", encoding="utf-8") as file:
-            file.writelines(line + "\n" for line in lines)
-    command = [os.environ["PROGRAM"], "dropouts.txt", "spans.txt", *options]
-    return subprocess.run(command, capture_output=True, encoding="utf-8")
-
-
 # A log has each branch's times. A span is its start, its end and what follows them on its line.
-def search(log, spans, *options):
+def search_branches(log, spans, *options):
     dropouts = sorted(f"{stamp(time)},{name}" for name in log for time in log[name])
     result = run(dropouts, [f"{stamp(a)},{stamp(b)}{rest}" for a, b, rest in spans], *options)
     assert result.returncode == 0, result.stderr
     return result.stderr, xml.fromstring(result.stdout)
 
 
-def dots_of(picture):
-    dots = sorted((dot[0].text, dot.get("class")) for dot in picture.iter(SVG + "circle"))
-    return {kind: [at for at, its in dots if its == kind] for kind in ["other", "stray", "repeat"]}
+def stamps_by_kind(picture):
+    dots, kinds = dots_of(picture), ["other", "stray", "repeat"]
+    return {kind: sorted(dot.stamp for dot in dots if dot.kind == kind) for kind in kinds}
 
 
 def shift_of(group):
@@ -62,13 +53,13 @@ def check_layout(summary, picture):
 
 # Checks the summary, and that each panel has what its branch gets from files of its own.
 def check(log, spans, expected, *options):
-    summary, picture = search(log, spans, *options)
+    summary, picture = search_branches(log, spans, *options)
     assert summary == expected, summary
     panels = check_layout(summary, picture)
-    assert len(list(picture.iter(SVG + "circle"))) == sum(map(len, log.values()))
+    assert len(dots_of(picture)) == sum(map(len, log.values()))
     for panel in panels:
         name, verdict = panel[0].text.rsplit(": ", 1)
-        times, dots = log.get(name, []), dots_of(panel)
+        times, dots = log.get(name, []), stamps_by_kind(panel)
         own = [(a, b) for a, b, rest in spans if rest == "," + name or not rest.startswith(",")]
         seen = [time for time in times if any(a <= time <= b for a, b in own)]
         assert sorted(dots["other"] + dots["repeat"]) == sorted(map(stamp, seen)), name
@@ -82,7 +73,7 @@ def check(log, spans, expected, *options):
         assert bool(found) == verdict.startswith(("every", "doubtful")), name
         if verdict.startswith("every"):
             assert verdict == f"{found[1]}, {found[2]}."
-            assert dots == dots_of(xml.fromstring(alone.stdout)), name
+            assert dots == stamps_by_kind(xml.fromstring(alone.stdout)), name
         else:
             assert not any("repeat" in part.get("class", "") for part in panel.iter()), name
 
@@ -94,11 +85,11 @@ def check_places(panel, times, spans):
     radius = lambda time: INNER + (OUTER - INNER) * (time - first) / (last - first)
     by_stamp = {stamp(time): time for time in times}
     is_squeezed = any("squeezed" in text for text in panel.itertext())
-    for dot in panel.iter(SVG + "circle"):
-        at = complex(float(dot.get("cx")), float(dot.get("cy"))) - CENTER
+    for dot in dots_of(panel):
+        at = dot.place - CENTER
         assert INNER - 0.02 < abs(at) < OUTER + 0.02
-        assert is_squeezed or abs(abs(at) - radius(by_stamp[dot[0].text])) < 0.02
-        assert dot.get("class") != "repeat" or abs(cmath.phase(at * 1j)) < math.tau / 50
+        assert is_squeezed or abs(abs(at) - radius(by_stamp[dot.stamp])) < 0.02
+        assert dot.kind != "repeat" or abs(cmath.phase(at * 1j)) < math.tau / 50
 
     # A piece's edges are at most 12 pixels from its middle. A parser reads its newline as a space.
     starts = sorted(start for start, _ in spans if not any(a < start <= b for a, b in spans))
@@ -129,7 +120,7 @@ Derby: every 3h 7m 13s, 23 of 23 monitored repeats.
 Bath: no rhythm.
 """)
 
-summary, picture = search(log, [(0, 3 * DAY, "")], "--branch", "Leeds")
+summary, picture = search_branches(log, [(0, 3 * DAY, "")], "--branch", "Leeds")
 assert summary == """\
 Dropouts repeat every 1h 37m.
 43 of 44 monitored repeats had a dropout within 30s.
@@ -235,7 +226,7 @@ B20: every 4h 40m 11s, 21 of 21 monitored repeats.
 B07: doubtful, see --branch.
 """ + quiet, "--shortest", "1h")
 
-summary, _ = search(log, [(0, 4 * DAY, "")], "--shortest", "1h", "--branch", "B07")
+summary, _ = search_branches(log, [(0, 4 * DAY, "")], "--shortest", "1h", "--branch", "B07")
 assert summary.startswith("Dropouts repeat every 6h 50m 20.2s.\n"), "--branch has no higher bar"
 
 flaps = [3437, 26731, 47730, 56814, 65360, 73264, 106994, 150455]
@@ -273,15 +264,6 @@ for result, code, message in [
 rng = random.Random(1)
 for names in [[f"Branch {number}" for number in range(60)], ["W" * 60, "a"], ["W" * 200]]:
     log = {name: rng.sample(range(-DAY, 2 * DAY), 9) for name in names}
-    summary, picture = search(log, [(0, DAY, "")], "--shortest", "4h")
+    summary, picture = search_branches(log, [(0, DAY, "")], "--shortest", "4h")
     for panel in check_layout(summary, picture):
         check_places(panel, log[panel[0].text.split(":")[0]], [(0, DAY)])
-
-# The example in README.md runs as shown.
-project = os.path.join(os.path.dirname(os.path.abspath(__file__)), "..")
-with open(os.path.join(project, "README.md"), encoding="utf-8") as file:
-    section = file.read().split("## Branches")[1]
-example = re.search(r"tmp/main (\S+) (\S+) .*?prints:\n\n(.*?\n)\n", section, re.S)
-files = [os.path.join(project, name) for name in example.group(1, 2)]
-result = subprocess.run([os.environ["PROGRAM"], *files], capture_output=True, encoding="utf-8")
-assert result.stderr == textwrap.dedent(example[3]), result.stderr

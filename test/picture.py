@@ -1,20 +1,15 @@
 #!/usr/bin/env python3
 # Reads the built program's SVG back, and checks where its dots and its band really are.
-import cmath, collections, datetime, math, os, random, re, subprocess
+import cmath, collections, datetime, math, random, re
 import xml.etree.ElementTree as xml
+from tool import DAY, SVG, dots_of, search
 
-SVG = "{http://www.w3.org/2000/svg}"
 CENTER, INNER, OUTER = (470, 550), 78, 362
-DAY = 86400
 
 
 def draw(dropouts, spans):
-    with open("dropouts", "w") as file:
-        file.writelines(f"{time:.3f}\n" for time in dropouts)
-    with open("spans", "w") as file:
-        file.writelines(f"{first},{last}\n" for first, last in spans)
-    command = [os.environ["PROGRAM"], "dropouts", "spans", "--shortest", "30m", "--shuffles", "19"]
-    return xml.fromstring(subprocess.run(command, capture_output=True, check=True).stdout)
+    _, chart = search(dropouts, spans, "--shortest 30m --shuffles 19", start=0)
+    return xml.fromstring(chart)
 
 
 # Turns a path of M, L, A and Z steps into short straight edges.
@@ -28,7 +23,8 @@ def edges_of(path):
         if command == "A" and to != at:
             radius, half = numbers[0], (to - at) / 2
             sweep = 1 if numbers[4] else -1
-            pivot = at + half + sweep * 1j * half / abs(half) * math.sqrt(radius**2 - abs(half) ** 2)
+            depth = math.sqrt(radius**2 - abs(half) ** 2)
+            pivot = at + half + sweep * 1j * half / abs(half) * depth
             step = ((to - pivot) / (at - pivot)) ** (1 / 12)
             for _ in range(11):
                 previous, at = at, pivot + (at - pivot) * step
@@ -55,12 +51,8 @@ def is_painted(point, band):
     return winding != 0
 
 
-# Each dot's time, place and kind.
-def dots_of(picture):
-    for dot in picture.iter(SVG + "circle"):
-        stamp = dot.find(SVG + "title").text.replace("Z", "+00:00")
-        time = round(datetime.datetime.fromisoformat(stamp).timestamp(), 3)
-        yield time, complex(float(dot.get("cx")), float(dot.get("cy"))), dot.get("class")
+def time_of(dot):
+    return round(datetime.datetime.fromisoformat(dot.stamp.replace("Z", "+00:00")).timestamp(), 3)
 
 
 # With `late`, it's a log of checks every five minutes, stamped that much early or late.
@@ -82,11 +74,12 @@ def check(period, late=0):
         return complex(*CENTER) + radius * complex(math.sin(angle), -math.cos(angle))
 
     drawn = []
-    for time, point, drawn_kind in dots_of(picture):
+    for dot in dots_of(picture):
+        time = time_of(dot)
         drawn.append(time)
-        assert abs(point - place(time)) < 0.02, time
+        assert abs(dot.place - place(time)) < 0.02, time
         kind = "repeat" if time in repeats else "other" if is_monitored(time) else "stray"
-        assert drawn_kind == kind, time
+        assert dot.kind == kind, time
     assert sorted(drawn) == sorted(dropouts)
 
     band = band_of(picture)
@@ -144,7 +137,7 @@ def scale_of(first, start, end, last):
 # Checks the chart of any record, whatever was found in it. Returns whether it has a rhythm.
 def read_back(dropouts, spans, winding=None):
     picture = draw(dropouts, spans)
-    dots = list(dots_of(picture))
+    dots = [(time_of(dot), dot.place, dot.kind) for dot in dots_of(picture)]
     assert sorted(time for time, _, _ in dots) == sorted(dropouts)
 
     period, top = winding or winding_of(picture, dots)

@@ -1,22 +1,6 @@
 #!/usr/bin/env python3
 # Gives the built program logs from monitors that poll. Times are in seconds after START.
-import os, subprocess, sys
-
-START, DAY = 1772409600, 86400
-failures = []
-
-
-def check(name, dropouts, days, expected, options=""):
-    with open("dropouts", "w") as file:
-        file.writelines(f"{START + time:.3f}\n" for time in dropouts)
-    with open("spans", "w") as file:
-        file.write(f"{START},{START + days * DAY}\n")
-    command = [os.environ["PROGRAM"], "dropouts", "spans", *options.split()]
-    summary = subprocess.run(command, capture_output=True, text=True, check=True).stderr
-    for words in expected:
-        if words not in summary:
-            failures.append(f"{name}: expected '{words}', but got: {summary}")
-
+from tool import DAY, check_summary, nonstop
 
 dropouts = [
     5940, 6600, 6961, 9120, 18960, 61380, 67741, 80100, 82620, 91381, 92941, 97080, 98160, 106081,
@@ -33,7 +17,8 @@ dropouts = [
     566340, 567420, 569881, 571321, 575100, 578640, 583261, 585480, 585781, 595440, 599040, 600061,
     601021, 601560, 603480,
 ]
-check("stamps up to 1s late", dropouts, 7, ["No rhythm found", "good to 1m"])
+# Stamps up to 1s late.
+check_summary(dropouts, nonstop(7), "No rhythm found", has="good to 1m")
 
 dropouts = [
     2038.717, 4440.304, 5099.327, 5639.899, 8880.305, 16498.445, 18959.693, 20041.352, 20461.427,
@@ -68,7 +53,8 @@ dropouts = [
     548519.635, 550620.599, 550918.302, 551341.341, 551760.865, 556140.384, 561600.83, 570658.086,
     578340.639, 584699.613, 585059.885, 587101.492, 587761.262, 589498.631, 595321.132, 602340.174,
 ]
-check("stamps from :58 to :02", dropouts, 7, ["No rhythm found", "good to 1m"])
+# Stamps from :58 to :02.
+check_summary(dropouts, nonstop(7), "No rhythm found", has="good to 1m")
 
 ticks = [
     7, 32, 75, 78, 88, 99, 101, 106, 120, 220, 328, 349, 357, 412, 422, 469, 649, 663, 733, 757,
@@ -77,8 +63,11 @@ ticks = [
     1774, 1844, 1892, 1932, 1944, 1989,
 ]
 dropouts = [120 + 300 * tick for tick in ticks]
-check("checks every 5m", dropouts, 7, ["No rhythm found", "good to 5m"])
-check("an override", dropouts, 7, ["repeat every 5m.", "good to 1m"], "--resolution 1m")
+# Checks every 5m.
+check_summary(dropouts, nonstop(7), "No rhythm found", has="good to 5m")
+# An override.
+found = "Dropouts repeat every 5m."
+check_summary(dropouts, nonstop(7), found, "--resolution 1m", has="good to 1m")
 
 dropouts = [
     1802, 10802, 13502, 22201, 30300, 33301, 44402, 54301, 55800, 67202, 75302, 78300, 89401,
@@ -89,11 +78,15 @@ dropouts = [
     449701, 466201, 472202, 483300, 488102, 491701, 494702, 505802, 517202, 528301, 539700, 550802,
     555602, 562202, 570002, 573302, 584702, 601800,
 ]
-check("a timer between checks", dropouts, 7, ["repeat every 3h 7m", "good to 5m"])
+# A timer between checks.
+check_summary(dropouts, nonstop(7), "Dropouts repeat every 3h 7m", has="good to 5m")
 
-check("a 3m timer", range(7, DAY, 180), 1, ["repeat every 3m."], "--shuffles 19")
-check("a 4m timer", range(7, 2 * DAY, 240), 2, ["repeat every 4m."], "--shuffles 19")
-check("a 5m timer", range(7, DAY, 300), 1, ["repeat every 5m.", "good to 1m"])
+# A 3m timer.
+check_summary(range(7, DAY, 180), nonstop(1), "Dropouts repeat every 3m.", "--shuffles 19")
+# A 4m timer.
+check_summary(range(7, 2 * DAY, 240), nonstop(2), "Dropouts repeat every 4m.", "--shuffles 19")
+# A 5m timer.
+check_summary(range(7, DAY, 300), nonstop(1), "Dropouts repeat every 5m.", has="good to 1m")
 
 turns = [
     0, 3, 8, 9, 13, 16, 19, 20, 23, 24, 26, 27, 30, 31, 32, 34, 35, 39, 42, 43, 50, 56, 57, 60, 64,
@@ -119,13 +112,16 @@ turns = [
 ]
 dropouts = [120 + 600 * turn for turn in turns]
 for options in ["--shuffles 19", "--shuffles 19 --resolution 5m"]:
-    check("a 10m timer that often misses", dropouts, 7, ["repeat every 10m."], options)
-check("a day of it", dropouts[:50], 1, ["repeat every 10m."], "--resolution 5m")
+    # A 10m timer that often misses.
+    check_summary(dropouts, nonstop(7), "Dropouts repeat every 10m.", options)
+# A day of it.
+check_summary(dropouts[:50], nonstop(1), "Dropouts repeat every 10m.", "--resolution 5m")
 
 # These fill over a quarter of the five-minute ticks.
 for period, name in [(720, "12m."), (750, "12m 30s."), (727, "12m 7")]:
     dropouts = [time + -time % 300 for time in range(100, DAY, period)]
-    check("a busy timer", dropouts, 1, ["repeat every " + name, "good to 1m"], "--shuffles 19")
-check("a busy timer and 99 shuffles", dropouts, 1, ["repeat every 12m 7", "beats all 99"])
-
-sys.exit("\n".join(failures) or 0)
+    # A busy timer.
+    found = "Dropouts repeat every " + name
+    check_summary(dropouts, nonstop(1), found, "--shuffles 19", has="good to 1m")
+# A busy timer and 99 shuffles.
+check_summary(dropouts, nonstop(1), "Dropouts repeat every 12m 7", has="beats all 99")

@@ -2,33 +2,7 @@
 # Checks how the built program's summary begins, for logs that could send someone hunting for a
 # timer that doesn't exist, and that the chart begins the same way. Times are in seconds after
 # START.
-import os, subprocess, sys
-import xml.etree.ElementTree as xml
-from fractions import Fraction
-
-SVG = "{http://www.w3.org/2000/svg}"
-START, HOUR, DAY = 1772409600, 3600, 86400
-failures = []
-
-
-# Returns the chart, from the spiral on.
-def check(name, dropouts, days, expected, options=""):
-    with open("dropouts", "w") as file:
-        file.writelines(f"{START + time}\n" for time in dropouts)
-    with open("spans", "w") as file:
-        file.write(f"{START},{START + days * DAY}\n")
-    command = [os.environ["PROGRAM"], "dropouts", "spans", *options.split()]
-    run = subprocess.run(command, capture_output=True, text=True, check=True)
-    summary, chart = run.stderr, run.stdout
-    if not summary.startswith(expected):
-        failures.append(f"{name}: expected '{expected}', but got: {summary}")
-
-    # The lines don't overlap, and lie between the top edge and the spiral's labels.
-    header = [text for text in xml.fromstring(chart).findall(SVG + "text") if text.get("x") == "40"]
-    lines, rows = [text.text for text in header], [float(text.get("y")) for text in header]
-    assert summary.startswith(lines[0] + ".\n" + "\n".join(lines[1:]) + "\nMonitoring began"), name
-    assert all(b - a >= 21 for a, b in zip(rows, rows[1:])) and rows[0] >= 30 and rows[-1] <= 135
-    return chart[chart.index("<g id='track'>") :]
+from tool import DAY, HOUR, check_summary, nonstop
 
 
 def clock(step):
@@ -37,7 +11,8 @@ def clock(step):
 
 
 dropouts = [*range(600, 300_000, 5820), *range(306_150, 600_000, 5820)]
-check("a restart half a turn late", dropouts, 7, "Dropouts repeat every 1h 37m.\n")
+# A restart half a turn late.
+check_summary(dropouts, nonstop(7), "Dropouts repeat every 1h 37m.\n")
 
 dropouts = [
     1005, 8419, 12143, 15828, 23229, 35985, 38058, 45459, 52871, 60270, 67686, 75105, 82516, 89922,
@@ -48,25 +23,30 @@ dropouts = [
     443137, 450545, 465366, 472769, 480187, 487589, 502420, 509277, 509820, 517230, 524638, 532048,
     554280, 561682, 569106, 576507, 586483,
 ]
-check("two restarts, with misses and noise", dropouts, 7, "Dropouts repeat every 2h 3m 30")
+# Two restarts, with misses and noise.
+check_summary(dropouts, nonstop(7), "Dropouts repeat every 2h 3m 30")
 
 
 def rebooted_nightly(minutes):
     return [day * DAY + time for day in range(14) for time in range(0, DAY, 60 * minutes)[1:]]
 
 
-check("a 1h 1m timer, rebooted nightly", rebooted_nightly(61), 14, "Dropouts repeat every 1h 1m.")
-check("a 23m timer, rebooted nightly", rebooted_nightly(23), 14, "Dropouts repeat every 23m.")
+# A 1h 1m timer, rebooted nightly.
+check_summary(rebooted_nightly(61), nonstop(14), "Dropouts repeat every 1h 1m.")
+# A 23m timer, rebooted nightly.
+check_summary(rebooted_nightly(23), nonstop(14), "Dropouts repeat every 23m.")
 
 starts = [103, 4047, 7230, 11108, 13347, 17882, 20340, 24896, 27621, 31666, 35090, 39376]
 runs = zip(starts, [37, 30, 36, 21, 42, 23, 43, 25, 38, 32, 40, 39])
 dropouts = [60 * start + 6336 * turn for start, turns in runs for turn in range(turns)]
 dropouts = [time + -time % 300 for time in dropouts]
-check("eleven restarts", dropouts, Fraction(2_603_400, DAY), "Dropouts repeat every 1h 45m 3")
+# Eleven restarts.
+check_summary(dropouts, [(0, 2_603_400)], "Dropouts repeat every 1h 45m 3")
 
 dropouts = [5700 * turn + 60 * [0, 45, 101, 158, 216, 257][turn // 30] for turn in range(180)]
 dropouts = [time + -time % 300 for time in dropouts]
-check("five restarts", dropouts, Fraction(1_035_900, DAY), "Dropouts repeat every 1h 35m.")
+# Five restarts.
+check_summary(dropouts, [(0, 1_035_900)], "Dropouts repeat every 1h 35m.")
 
 turns = [
     2, 3, 4, 7, 8, 9, 13, 16, 17, 18, 20, 21, 23, 24, 31, 34, 36, 39, 41, 45, 47, 52, 54, 55, 57,
@@ -75,18 +55,22 @@ turns = [
     169, 176, 178, 179, 180, 182, 184, 187, 188, 191, 196, 197, 199, 200, 204, 206,
 ]
 dropouts = [600 + 2910 * turn for turn in turns]
-check("a timer that only misses often", dropouts, 7, "Dropouts repeat every 48m 30s.\n82 of 208 ")
+# A timer that only misses often.
+check_summary(dropouts, nonstop(7), "Dropouts repeat every 48m 30s.\n82 of 208 ")
 
 
 def by_day(period, days):
     return [time for time in range(0, days * DAY, period) if 8 * HOUR <= time % DAY < 18 * HOUR]
 
 
-check("a daytime timer", by_day(3777, 7), 7, "Dropouts repeat every 1h 2m 57s.\n66 of 161 ")
-check("five days of one", by_day(2700, 5), 5, clock("45m") + "65 of 161 ")
+# A daytime timer.
+check_summary(by_day(3777, 7), nonstop(7), "Dropouts repeat every 1h 2m 57s.\n66 of 161 ")
+# Five days of one.
+check_summary(by_day(2700, 5), nonstop(5), clock("45m") + "65 of 161 ")
 
 dropouts = [day * DAY + 2 * HOUR + 900 * retry for day in range(14) for retry in range(5)]
-check("a daily job with an hour of retries", dropouts, 14, "Dropouts repeat every 1d.\n14 of 14 ")
+# A daily job with an hour of retries.
+check_summary(dropouts, nonstop(14), "Dropouts repeat every 1d.\n14 of 14 ")
 
 dropouts = [
     9909, 18907, 30608, 36908, 55807, 57609, 65708, 87308, 89107, 95408, 112508, 121508, 130509,
@@ -95,10 +79,13 @@ dropouts = [
     407707, 408608, 417607, 450007, 451809, 475207, 485108, 503109, 513007, 513008, 514808, 530109,
     531008, 541807, 556208, 567907, 576008, 577809, 581409, 595807, 600307,
 ]
-chart = check("checks every 15m", dropouts, 7, clock("15m"))
-same = check("what's detected", dropouts, 7, "Dropouts repeat every 15m.\n57 of", "--resolution 5m")
+# Checks every 15m.
+chart = check_summary(dropouts, nonstop(7), clock("15m"))
+# What's detected.
+same = check_summary(dropouts, nonstop(7), "Dropouts repeat every 15m.\n57 of", "--resolution 5m")
 assert chart == same, "a caution changes nothing else"
-check("the advice", dropouts, 7, "No rhythm found.\nThe best score", "--resolution 15m")
+# The advice.
+check_summary(dropouts, nonstop(7), "No rhythm found.\nThe best score", "--resolution 15m")
 
 dropouts = [
     0, 6300, 12901, 18002, 19502, 22500, 26102, 29401, 33601, 34500, 34800, 35101, 39300, 45901,
@@ -114,7 +101,8 @@ dropouts = [
     494402, 505201, 506400, 510001, 514800, 516302, 521401, 533102, 543901, 547502, 557102, 562801,
     565800, 568201, 574801, 578701, 581100, 582902, 592501, 599102, 602400, 602402,
 ]
-check("checks every 5m, and a late stamp", dropouts, 7, clock("5m"))
+# Checks every 5m, and a late stamp.
+check_summary(dropouts, nonstop(7), clock("5m"))
 
 others = [
     3790, 5284, 7166, 9906, 16025, 18883, 22877, 23155, 26230, 28548, 31736, 46696, 54208, 54311,
@@ -123,7 +111,8 @@ others = [
     146135, 147317, 152147, 158789, 160087, 160164, 171204,
 ]
 dropouts = [*range(607, 2 * DAY, 1800), *others]
-check("a 30m timer among other dropouts", dropouts, 2, "Dropouts repeat every 30m.\n96 of 96 ")
+# A 30m timer among other dropouts.
+check_summary(dropouts, nonstop(2), "Dropouts repeat every 30m.\n96 of 96 ")
 
 MERGED = "Many dropouts were merged into bursts. To look for a faster timer, lower --burst.\n"
 
@@ -143,13 +132,15 @@ delays = (
     "10202211201010022111211221011210011020210022210021101101220202220012101101121202"
 )
 dropouts = [16 + 90 * turn + int(delay) for turn, delay in enumerate(delays)]
-chart = check("a 90s timer", dropouts, 1, "No rhythm found.\n" + MERGED, "--shuffles 19")
-same = check("the default", dropouts, 1, "No rhythm found.\nThe best", "--shuffles 19 --burst 2m")
+# A 90s timer.
+chart = check_summary(dropouts, nonstop(1), "No rhythm found.\n" + MERGED, "--shuffles 19")
+# The default.
+same = check_summary(dropouts, nonstop(1), "No rhythm found.\nThe best", "--shuffles 19 --burst 2m")
 assert chart == same, "a caution changes nothing else"
 found = "Dropouts repeat every 1m 30s.\n960 of 960 "
-check("a lower --burst", dropouts, 1, found, "--shuffles 19 --burst 20s")
+# A lower --burst.
+check_summary(dropouts, nonstop(1), found, "--shuffles 19 --burst 20s")
 
 dropouts = [time + again for time in range(7, 2 * DAY, 3600) for again in (0, 11)]
-check("an hourly flap", dropouts, 2, clock("1h") + MERGED + "48 of 48 ")
-
-sys.exit("\n".join(failures) or 0)
+# An hourly flap.
+check_summary(dropouts, nonstop(2), clock("1h") + MERGED + "48 of 48 ")

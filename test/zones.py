@@ -1,9 +1,8 @@
 #!/usr/bin/env python3
 # Runs the built program on logs in local times, and on the same moments in UTC. Times are Unix
 # seconds. The offsets are written out here, so they don't come from the program's database.
-import datetime, os, random, re, subprocess, textwrap
-
-HOUR, DAY = 3600, 86400
+import datetime, random, re, subprocess
+from tool import DAY, HOUR, run
 
 
 def at(text):
@@ -34,16 +33,6 @@ def local(time, zone, separator=" "):
 
 def utc(time):
     return local(time, "UTC", "T") + "Z"
-
-
-# The computer's own zone is one that no log is in.
-def run(dropouts, spans, *options):
-    for name, lines in [("dropouts.txt", dropouts), ("spans.txt", spans)]:
-        with open(name, "w") as file:
-            file.writelines(line + "\n" for line in lines)
-    command = [os.environ["PROGRAM"], "dropouts.txt", "spans.txt", *options]
-    env = {**os.environ, "TZ": "JST-9"}
-    return subprocess.run(command, capture_output=True, text=True, env=env)
 
 
 # Checks that the summary and the whole chart are those of `in_utc`, but for the times that they
@@ -214,14 +203,3 @@ for zone, (_, extra, begins, ends) in ZONES.items():
         written = lines(*log, lambda time: (with_offset if came_twice(time) else local)(time, zone))
         summary = check(zone, written, lines(*log, utc), "--shortest", "1h")
         assert summary.startswith("Dropouts repeat every 1h 37m.\n"), summary
-
-# The example in README.md runs as shown.
-project = os.path.join(os.path.dirname(os.path.abspath(__file__)), "..")
-with open(os.path.join(project, "README.md"), encoding="utf-8") as file:
-    section = file.read().split("## Local times")[1]
-example = re.search(r"tmp/main (.*?)\n.*?prints:\n\n(.*?\n)\n", section, re.S)
-os.symlink(os.path.join(project, "examples"), "examples")
-os.mkdir("tmp")
-command = [os.environ["PROGRAM"], *example[1].split()]
-result = subprocess.run(command, capture_output=True, text=True, check=True)
-assert result.stderr == textwrap.dedent(example[2]), result.stderr
