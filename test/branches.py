@@ -3,7 +3,7 @@
 # seconds after START.
 import cmath, datetime, math, random, re
 import xml.etree.ElementTree as xml
-from tool import DAY, START, SVG, dots_of, run
+from tool import DAY, START, SVG, dots_of, load, load_rows, run
 
 CENTER, INNER, OUTER = complex(205, 170), 26, 150
 
@@ -107,10 +107,7 @@ log = {
     "York": [*range(600, 3 * DAY, 5820)],
     "Leeds": [time for time in range(3510, 3 * DAY, 5820) if time != 55890],
     "Derby": [*range(4000, 3 * DAY, 11233), 13593, 65287, 122060, 170124, 203412, 247295],
-    "Bath": [
-        7603, 66963, 93987, 138946, 163289, 170926, 180996, 193959, 194455, 208455, 220292, 220597,
-        241781, 247057,
-    ],
+    "Bath": load("three-random-days"),
 }
 check(log, [(0, 3 * DAY, "")], """\
 Branches with a rhythm: 3 of 4.
@@ -153,72 +150,8 @@ Branch #13: no rhythm.
 ayr: no rhythm.
 """)
 
-log = {
-    "B01": [
-        65319, 87851, 100984, 105087, 152551, 154589, 189380, 235482, 277074, 326265, 340318,
-        345169,
-    ],
-    "B02": [
-        51545, 74030, 102391, 131178, 147594, 181014, 224904, 226596, 259457, 265939, 309235,
-        327739,
-    ],
-    "B03": [
-        8583, 13759, 56287, 73597, 92894, 110133, 118424, 121584, 141247, 162483, 177499, 297596,
-    ],
-    "B04": [
-        37450, 87995, 107117, 121178, 149307, 158277, 186275, 218280, 230772, 269393, 287882,
-        323622,
-    ],
-    "B05": [
-        227, 67120, 121881, 137329, 172941, 181036, 216503, 218006, 256591, 295674, 308722, 339761,
-    ],
-    "B06": [
-        16842, 32142, 44758, 67649, 116838, 167594, 183480, 192939, 199925, 234549, 329302, 334785,
-    ],
-    "B07": [
-        12859, 59606, 66806, 125778, 167386, 182938, 207042, 224924, 231906, 256163, 256469, 305925,
-    ],
-    "B08": [
-        3498, 17394, 35631, 46364, 53192, 108799, 137043, 162660, 175630, 193251, 227104, 294361,
-    ],
-    "B09": [
-        9696, 20848, 52045, 110939, 139054, 212275, 246444, 246870, 274596, 289788, 303238, 327237,
-    ],
-    "B10": [
-        13916, 25936, 76054, 106384, 120812, 143464, 181238, 216575, 251157, 260100, 283546, 310398,
-    ],
-    "B11": [
-        79627, 82435, 105137, 111195, 113270, 157715, 224889, 245638, 258210, 265482, 293631,
-        340885,
-    ],
-    "B12": [
-        2012, 11518, 45431, 147058, 171804, 180828, 216498, 223159, 255169, 257396, 262765, 316816,
-    ],
-    "B13": [
-        3841, 18340, 21078, 30498, 31973, 54001, 121634, 219758, 229191, 262778, 272529, 292569,
-    ],
-    "B14": [
-        9355, 25339, 38400, 64520, 117863, 119721, 132205, 262192, 265441, 300050, 317379, 326333,
-    ],
-    "B15": [
-        64944, 102866, 118443, 172955, 208732, 239685, 249341, 254680, 279390, 281325, 331813,
-        340027,
-    ],
-    "B16": [
-        13360, 34691, 35176, 75457, 75479, 193783, 239318, 242893, 296481, 300515, 326798, 342882,
-    ],
-    "B17": [
-        23414, 38796, 56573, 56998, 94831, 100125, 114718, 123563, 179037, 207169, 210359, 314650,
-    ],
-    "B18": [
-        67496, 87399, 100744, 120111, 148505, 183997, 219158, 236507, 248584, 293563, 305991,
-        324320,
-    ],
-    "B19": [
-        4846, 84793, 110100, 118715, 142501, 191249, 208123, 236169, 241137, 298210, 306265, 334386,
-    ],
-    "B20": [*range(5000, 4 * DAY, 16811)],
-}
+log = {f"B{at + 1:02}": times for at, times in enumerate(load_rows("19-random-branches"))}
+log["B20"] = [*range(5000, 4 * DAY, 16811)]
 quiet = "".join(f"{name}: no rhythm.\n" for name in log if name not in ["B07", "B20"])
 check(log, [(0, 4 * DAY, "")], """\
 Branches with a rhythm: 1 of 20.
@@ -234,11 +167,7 @@ log = {
     "Leeds": [time + again for time in range(400, 2 * DAY, 1800) for again in (0, 21)],
     "York": [time + again for time in flaps for again in (0, 17, 34)],
     "Ely": [700],
-    "Bath": [
-        420, 720, 1320, 5520, 16920, 17220, 18720, 33120, 34620, 36420, 38220, 41820, 43320, 43620,
-        47520, 51720, 52020, 53520, 55020, 56520, 69120, 75720, 78420, 79020, 82320, 86820, 88620,
-        94620, 100320, 102120, 108720, 116520, 141420, 153720, 156120, 158220, 161820, 163920,
-    ],
+    "Bath": load("two-days-of-polls"),
 }
 spans = [(0, 1500 if name == "Ely" else 2 * DAY, "," + name) for name in log]
 check(log, spans, """\

@@ -10,6 +10,17 @@ HOUR, DAY = 3600, 86400
 START = 1772409600
 
 
+# The numbers on each line of a file in test/logs. Its comment says what they are.
+def load_rows(name):
+    with open(os.path.join(PROJECT, "test", "logs", name + ".txt")) as file:
+        rows = [line.split() for line in file if not line.startswith("#")]
+    return [[float(word) if "." in word else int(word) for word in row] for row in rows]
+
+
+def load(name):
+    return [number for row in load_rows(name) for number in row]
+
+
 # The computer's own zone is one that no log is in.
 def run_program(*arguments):
     command, env = [os.environ["PROGRAM"], *arguments], {**os.environ, "TZ": "JST-9"}
