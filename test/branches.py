@@ -78,7 +78,7 @@ def check(log, spans, expected, *options):
             assert not any("repeat" in part.get("class", "") for part in panel.iter()), name
 
 
-# Time goes outward, the red dots are at the top, and the band has a piece for each stretch.
+# Time goes outward, the red dots are at the top, and the band has a piece for each joined span.
 def check_places(panel, times, spans):
     ends = [time for span in spans for time in span]
     first, last = min(ends + times), max(ends + times)
@@ -103,6 +103,7 @@ def check_places(panel, times, spans):
         assert is_squeezed or -0.1 < max(radii) - radius(stop) < 12.1
 
 
+# Each branch is searched alone, and the rhythms are listed by their period.
 log = {
     "York": [*range(600, 3 * DAY, 5820)],
     "Leeds": [time for time in range(3510, 3 * DAY, 5820) if time != 55890],
@@ -117,6 +118,7 @@ Derby: every 3h 7m 13s, 23 of 23 monitored repeats.
 Bath: no rhythm.
 """)
 
+# --branch gives one of them in full.
 summary, picture = search_branches(log, [(0, 3 * DAY, "")], "--branch", "Leeds")
 assert summary == """\
 Dropouts repeat every 1h 37m.
@@ -129,6 +131,7 @@ Branch: Leeds.
 """, summary
 assert picture[-1].text == "Branch: Leeds."
 
+# A name may hold a # or a comma, and a span may be for one branch or for all.
 log = {
     "Branch #12": [*range(900, 3 * DAY, 7411)],
     "Hull, Dock & Quay": [*range(2000, 3 * DAY, 7411)],
@@ -150,6 +153,7 @@ Branch #13: no rhythm.
 ayr: no rhythm.
 """)
 
+# A branch that's lucky among twenty is doubtful, though it has a rhythm alone.
 log = {f"B{at + 1:02}": times for at, times in enumerate(load_rows("19-random-branches"))}
 log["B20"] = [*range(5000, 4 * DAY, 16811)]
 quiet = "".join(f"{name}: no rhythm.\n" for name in log if name not in ["B07", "B20"])
@@ -162,6 +166,7 @@ B07: doubtful, see --branch.
 summary, _ = search_branches(log, [(0, 4 * DAY, "")], "--shortest", "1h", "--branch", "B07")
 assert summary.startswith("Dropouts repeat every 6h 50m 20.2s.\n"), "--branch has no higher bar"
 
+# Each branch gets its own cautions and its own polling, and one may be too short to search.
 flaps = [3437, 26731, 47730, 56814, 65360, 73264, 106994, 150455]
 log = {
     "Leeds": [time + again for time in range(400, 2 * DAY, 1800) for again in (0, 21)],
@@ -181,6 +186,7 @@ York: no rhythm.
   Many dropouts were merged into bursts. To look for a faster timer, lower --burst.
 """, "--shortest", "20m")
 
+# A missing name, a branch with no span and an unknown --branch are each refused.
 leeds, york, span = stamp(3600) + ",Leeds", stamp(19800) + ",York", f"{stamp(0)},{stamp(3 * DAY)}"
 for result, code, message in [
     (run(["# export", leeds, stamp(7800), york], [span]), 1, "dropouts.txt:3"),

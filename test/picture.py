@@ -211,6 +211,7 @@ def random_record(rng):
 for few in [[], [DAY], [5000, 5000], [-DAY, 9 * DAY], [700 - 20_000 * DAY, 5000]]:
     assert not read_back(few, [(0, DAY), (3 * DAY, 4 * DAY)], winding=(DAY / 2, 0))
 
+# Records with many kinds of span and logger are drawn right, whatever is found in them.
 rhythms = 0
 for seed in range(60):
     print("record", seed)

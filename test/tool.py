@@ -52,6 +52,17 @@ def nonstop(days):
     return [(0, days * DAY)]
 
 
+# Each time as it's logged by a monitor that checks every five minutes.
+def at_five_minute_polls(times):
+    return [time + -time % 300 for time in times]
+
+
+# The first two lines for a rhythm that may be the monitor's clock.
+def with_polling_caution(step):
+    caution = f"If your monitor only checks every {step}, this may be its clock: give --resolution"
+    return f"Dropouts repeat every {step}.\n{caution} {step}.\n"
+
+
 # Checks how the summary begins, that it `has` some later words, and that the chart begins the same
 # way. Returns the chart, from the spiral on.
 def check_summary(times, spans, beginning, options="", has=""):

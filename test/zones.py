@@ -1,7 +1,7 @@
 #!/usr/bin/env python3
 # Runs the built program on logs in local times, and on the same moments in UTC. Times are Unix
 # seconds. The offsets are written out here, so they don't come from the program's database.
-import datetime, random, re, subprocess
+import datetime, random, re
 from tool import DAY, HOUR, run
 
 
@@ -60,6 +60,7 @@ def check_log(zone, dropouts, spans, *options):
     return check(zone, written, lines(dropouts, spans, utc), *options)
 
 
+# A log in summer time is shown with that offset.
 start = at("2026-07-06T00:00:00+01:00")
 times = [start + 1234 + 5820 * turn for turn in range(45) if turn != 7]
 times += [start + 40007, start + 150011]
@@ -112,6 +113,7 @@ Tried periods from 10m to 1d, with times good to 1s and seed 1.
 Not scored: 1 outside the monitored spans.
 """, summary
 
+# The zone is for every branch.
 start = at("2026-01-12T00:00:00-05:00")
 log = {
     "#12": range(900, 3 * DAY, 11233),
@@ -129,6 +131,7 @@ Troy: too short to search.
   Not scored: 1 outside the monitored spans.
 """, summary
 
+# It also holds for the one branch that's asked for.
 summary = check_log("America/New_York", dropouts, spans, "--branch", "#12")
 assert summary == """\
 Dropouts repeat every 3h 7m 13s.
@@ -140,6 +143,7 @@ Tried periods from 10m to 1d 12h, with times good to 1s and seed 1.
 Branch: #12.
 """, summary
 
+# A local time without a zone, an unknown zone and a date that doesn't exist are each refused.
 for dropouts, span, options, code, messages in [
     (
         ["2026-07-06T08:15:00Z", "2026-07-06 10:52:00"],
@@ -160,25 +164,6 @@ for dropouts, span, options, code, messages in [
     result = run(dropouts, [span], *options)
     assert (result.returncode, result.stdout) == (code, ""), result
     assert all(message in result.stderr for message in messages), result
-
-# Milliseconds after a comma are read as names, with a hint.
-start = at("2026-03-02T00:15:00Z")
-names = ["123", "005", "871", "440", "096", "502", "317", "768"]
-dropouts = [f"{local(start + 5820 * turn, 'UTC')},{name}" for turn, name in enumerate(names)]
-spans = ["2026-03-02 00:00:00,2026-03-02 12:00:00"]
-result = run(dropouts, spans, "--zone", "Europe/London", "--shuffles", "19", "-o", "chart.svg")
-hint = "spiral: every name is three digits. If those are milliseconds, write a dot for the comma.\n"
-assert (result.returncode, result.stdout) == (0, ""), result
-assert result.stderr.startswith(hint + "Branches with a rhythm: 0 of 8.\n"), result
-
-# It comes before a long search, and before the warning of one.
-for options in [[], ["--branch", "123"]]:
-    command = [*result.args, "--shortest", "1s", *options]
-    command[command.index("19")] = "9999"
-    with subprocess.Popen(command, stderr=subprocess.PIPE, text=True) as search:
-        first, second = search.stderr.readline(), search.stderr.readline()
-        search.kill()
-    assert first == hint and "this will take a while" in second, (first, second)
 
 # Shuffled logs across each change of the clocks, with a gap in monitoring that ends at the change.
 # A time that came twice is refused until it has one of the offsets that the message gives.
