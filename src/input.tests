@@ -79,6 +79,11 @@ test "a time is the same in Unix seconds and as a date, with any decimals" (
   expect times_in("{second}.{fraction}") == times_in(date)
 }
 
+test "only Unix seconds have a limit of nine decimals" {
+  expect times_in("1970-01-01T00:01:40.1239999999Z") == [100_123]
+  expect dropouts("100.1239999999") fails BadLine { number: 1, problem: :bad_time }
+}
+
 fn named(name: Str) -> Zone { tzdata.load(name) else panic("the zone exists") }
 
 fn london() -> Zone { named("Europe/London") }

@@ -62,6 +62,28 @@ test "a record with no rhythm is said to have none" with scenarios {
   })
 }
 
+test "an empty log is searched, with its spans sorted and joined" with scenarios {
+  with_tool(() => {
+    write_file(
+      "overlapping",
+      """
+        2026-03-03T06:00:00Z,2026-03-04T00:00:00Z
+        2026-03-02T00:00:00Z,2026-03-02T10:00:00Z
+        2026-03-02T08:00:00Z,2026-03-02T20:00:00Z
+        """,
+    )
+    result = run_command("empty overlapping -o chart.svg")
+    expect result.exit_code == 0 and result.stderr == """
+      No rhythm found.
+      The best score, 0.00, was matched or beaten by 99 of 99 shuffled records.
+      Monitoring began at 2026-03-02T00:00:00Z.
+      0 dropouts in 0 bursts, with 1d 14h monitored out of 2d.
+      Tried periods from 10m to 1d, with times good to 1m and seed 1.
+
+      """
+  })
+}
+
 test "a period that loses to the shuffles once it's fitted isn't announced" with scenarios {
   with_tool(() => {
     result = run_command("lucky lucky-spans --shuffles 19")
@@ -89,6 +111,16 @@ test "a chart that can't be saved is an error, and never replaces an input" with
     expect run_command("few spans {quick} -o nowhere/chart.svg").exit_code == 3
     expect run_command("few spans -o ./few") == refusal(2, "--out is an input")
     expect run_command("few spans -o spans") == refusal(2, "--out is an input")
+  })
+}
+
+test "a refusal writes no chart, and leaves the inputs as they were" with scenarios {
+  with_tool(() => {
+    write_file("unsure", each("2026-10-25 01:30:00\n", "2026-03-29 01:30:00\n"))
+    expect run_command("unsure spans -o chart.svg --zone Europe/London").exit_code == 1
+    expect read_file("chart.svg") is none
+    expect run_command("few spans -o ./spans") == refusal(2, "--out is an input")
+    expect read_file("spans") == "0,3600\n7200,10800\n"
   })
 }
 

@@ -19,3 +19,13 @@ check_summary(by_day(2700, 5), nonstop(5), with_polling_caution("45m") + "65 of 
 
 # A daily job with retries is daily.
 check_summary(retrying_job(2), nonstop(14), "Dropouts repeat every 1d.\n14 of 14 ")
+
+# It counts as a timer that pauses if its retries fill a quarter of the monitored time.
+mornings = [(day * DAY + 9 * HOUR, day * DAY + 13 * HOUR) for day in range(14)]
+check_summary(retrying_job(10), mornings, with_polling_caution("15m") + "70 of 238 ")
+
+# A job on weekdays is daily. It's a few seconds late each night.
+delays = [0, 7, 1, 8, 2, 10, 4, 11, 5, 12, 7, 1, 8, 2, 9, 4, 11, 5, 12, 6]
+weekdays = [day for day in range(28) if day % 7 < 5]
+dropouts = [day * DAY + 7620 + delay for day, delay in zip(weekdays, delays)]
+check_summary(dropouts, nonstop(28), "Dropouts repeat every 1d.\n20 of 28 ", "--shortest 1h")

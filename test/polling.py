@@ -33,5 +33,6 @@ for period, name in [(720, "12m."), (750, "12m 30s."), (727, "12m 7")]:
     check_summary(dropouts, nonstop(1), found, "--shuffles 19", has="good to 1m")
 
 # With more than 19 shuffles, that search is run again in full.
-dropouts = at_five_minute_polls(range(100, DAY, 727))
-check_summary(dropouts, nonstop(1), "Dropouts repeat every 12m 7", has="beats all 99")
+for period, told in [(727, "12m 7"), (750, "12m 30s.\n116 of 116 ")]:
+    dropouts, found = at_five_minute_polls(range(100, DAY, period)), "Dropouts repeat every " + told
+    check_summary(dropouts, nonstop(1), found, has="beats all 99")

@@ -143,7 +143,9 @@ Tried periods from 10m to 1d 12h, with times good to 1s and seed 1.
 Branch: #12.
 """, summary
 
-# A local time without a zone, an unknown zone and a date that doesn't exist are each refused.
+# These are refused: a local time without a zone, an unknown zone, a date that doesn't exist, a time
+# that came twice and one that was skipped.
+twice = "so add its offset: +01:00 for the first, or +00:00 for the second"
 for dropouts, span, options, code, messages in [
     (
         ["2026-07-06T08:15:00Z", "2026-07-06 10:52:00"],
@@ -159,6 +161,17 @@ for dropouts, span, options, code, messages in [
         ["2026-02-28 09:15:00", "2026-02-30 09:15:00"],
         "2026-02-27 00:00:00,2026-03-04 00:00:00",
         ["--zone", "Europe/London"], 1, ["dropouts.txt:2:"],
+    ),
+    (
+        ["2026-10-24 09:15:00", "2026-10-25 01:30:00"],
+        "2026-10-24 00:00:00,2026-10-27 00:00:00",
+        ["--zone", "Europe/London"], 1,
+        ["dropouts.txt:2: the zone's clocks showed this time twice, " + twice],
+    ),
+    (
+        ["2026-03-28 09:15:00"],
+        "2026-03-27 00:00:00,2026-03-29 01:30:00",
+        ["--zone", "Europe/London"], 1, ["spans.txt:1: the zone's clocks skipped this time"],
     ),
 ]:
     result = run(dropouts, [span], *options)
