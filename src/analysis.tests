@@ -1,25 +1,16 @@
 import random
 import ./polling
 import ./samples {
-  day, hour, minute, monitored, noise, nonstop, office_hours, polled, restarting_timer, second,
-  timer,
-}
-
-fn settings(shortest: Int, longest: Int, resolution: Int = 1) -> Settings {
-  Settings {
-    range: Range { shortest, longest },
-    burst: 2 * minute,
-    resolution,
-    shuffles: 19,
-    seed: 1,
-  }
+  day, flapping, hour, minute, monitored, noise, nonstop, office_hours, polled, quick_settings,
+  restarting_timer, second, timer,
 }
 
 test "a timer is found among three times as many other dropouts" {
   monitoring = office_hours(12)
   expiries = timer(monitoring, 197 * minute, minute)
   dropouts = expiries + noise(monitoring, 3 * expiries.size, 1)
-  rhythm = analyze(dropouts, monitoring, settings(2 * hour, 2 * day)).rhythm() else panic("missed")
+  rhythm =
+    analyze(dropouts, monitoring, quick_settings(2 * hour, 2 * day)).rhythm() else panic("missed")
   expect (rhythm.beat.period - F64(197 * minute)).abs() < F64(second)
 }
 
@@ -27,7 +18,8 @@ test "the true spacing is found, whether it's inside the range, below it or abov
   monitoring = nonstop(6)
   period = each(41, 197, 611) * minute
   dropouts = timer(monitoring, period, 20 * second) + noise(monitoring, 5, 1)
-  rhythm = analyze(dropouts, monitoring, settings(3 * hour, 6 * hour)).rhythm() else panic("missed")
+  rhythm =
+    analyze(dropouts, monitoring, quick_settings(3 * hour, 6 * hour)).rhythm() else panic("missed")
   expect (rhythm.beat.period - F64(period)).abs() < F64(2 * second)
 }
 
@@ -41,7 +33,7 @@ test "the true spacing is found from any multiple, however coarse the ticks, dow
   period = rng.between(2, 6) * tick + rng.below(2) * rng.below(tick)
   dropouts = polled(timer(monitoring, period), tick)
   tried = period * rng.between(2, 4)
-  chosen = Settings { ..settings(tried, tried, tick), burst: rng.below(period) }
+  chosen = Settings { ..quick_settings(tried, tried, tick), burst: rng.below(period) }
   rhythm = analyze(dropouts, monitoring, chosen).rhythm() else panic("missed")
   expect rhythm.beat.period.is_near(F64(period), 0.001 * F64(period))
 }
@@ -53,7 +45,7 @@ test "late stamps, misses and other dropouts don't bend a timer of whole ticks" 
   var rng = random.new(seed)
   expiries = timer(monitoring, period).filter(_ => rng.below(10) < 7)
   dropouts = polled(expiries + noise(monitoring, expiries.size / 3, seed), tick, 5 * second)
-  chosen = settings(2 * period, 2 * period, tick)
+  chosen = quick_settings(2 * period, 2 * period, tick)
   rhythm = analyze(dropouts, monitoring, chosen).rhythm() else panic("missed")
   expect rhythm.beat.period.is_near(F64(period), 1.0)
 }
@@ -61,7 +53,8 @@ test "late stamps, misses and other dropouts don't bend a timer of whole ticks" 
 // Searches a few periods around the timer's.
 fn rhythm_around(period: Int, dropouts: [Time], monitoring: Monitoring) -> Rhythm {
   resolution = polling.apparent_resolution(dropouts, monitoring)
-  analyze(dropouts, monitoring, settings(period * 9 / 10, period * 11 / 10, resolution)).rhythm()
+  analyze(dropouts, monitoring, quick_settings(period * 9 / 10, period * 11 / 10, resolution))
+      .rhythm()
     else panic("missed")
 }
 
@@ -196,7 +189,7 @@ test "a job on weekdays is daily, even if it retries" {
   (weeks, tries) = (each(8, 12), each(1..=3))
   jobs = List.filled_by(5 * weeks, at => (at / 5 * 7 + at % 5) * day + 2 * hour)
   dropouts = jobs.flat_map(time => List<Time>.filled_by(tries, retry => time + retry * 30 * minute))
-  chosen = settings(30 * minute, 30 * minute, 5 * minute)
+  chosen = quick_settings(30 * minute, 30 * minute, 5 * minute)
   rhythm = analyze(dropouts, nonstop(7 * weeks), chosen).rhythm() else panic("missed")
   expect rhythm.beat.period.is_near(F64(day), 1.0) and rhythm.repeats.size == jobs.size
 }
@@ -251,7 +244,7 @@ fn rhythm_of_busy(expiries: [Time], monitoring: Monitoring) -> Rhythm {
   dropouts = polled(expiries, 5 * minute, 2 * second)
   resolution = polling.apparent_resolution(dropouts, monitoring)
   expect resolution == minute
-  analyze(dropouts, monitoring, settings(10 * minute, 30 * minute, resolution)).rhythm()
+  analyze(dropouts, monitoring, quick_settings(10 * minute, 30 * minute, resolution)).rhythm()
     else panic("missed")
 }
 
@@ -262,13 +255,13 @@ test "a timer keeps its spacing, even if it fills too many ticks for polling to 
   expect rhythm.beat.period.is_near(F64(period), 0.001 * F64(period))
 }
 
-test "nor is it given a multiple, if the record is too short for it to stand out among the ticks" {
+test "a busy timer isn't given a multiple, even if its record is too short for it to stand out" {
   set_time_limit(120s)
   (period, monitoring) = (each(700, 750, 800, 850, 950) * second, monitored([(0, 8 * hour)]))
   dropouts = polled(timer(monitoring, period), 5 * minute, 2 * second)
   resolution = polling.apparent_resolution(dropouts, monitoring)
   expect resolution == minute
-  rhythm = analyze(dropouts, monitoring, settings(10 * minute, 2 * hour, resolution)).rhythm()
+  rhythm = analyze(dropouts, monitoring, quick_settings(10 * minute, 2 * hour, resolution)).rhythm()
     else panic("missed")
   expect rhythm.beat.period.is_near(F64(period), 0.005 * F64(period))
 }
@@ -282,8 +275,8 @@ test "a 5m timer that drops the link at half of its ticks isn't given a longer p
 
 test "a year at short periods is known to be slow" {
   dropouts = noise(nonstop(365), 8000, 1)
-  expect is_slow(dropouts, nonstop(365), settings(10 * minute, day))
-  expect not is_slow(dropouts, nonstop(365), settings(6 * hour, day))
+  expect is_slow(dropouts, nonstop(365), quick_settings(10 * minute, day))
+  expect not is_slow(dropouts, nonstop(365), quick_settings(6 * hour, day))
 }
 
 fn each_minute(days: Int) -> Monitoring {
@@ -293,8 +286,12 @@ fn each_minute(days: Int) -> Monitoring {
 test "a month with a span for each minute is known to be slow, unless polling joins them" {
   monitoring = each_minute(30)
   dropouts = noise(monitoring, 500, 1)
-  expect is_slow(dropouts, monitoring, Settings { ..settings(10 * minute, day), shuffles: 99 })
-  by_minute = Settings { ..settings(10 * minute, day, minute), shuffles: 99 }
+  expect is_slow(dropouts, monitoring, Settings {
+    ..quick_settings(10 * minute, day),
+    shuffles: 99,
+  })
+
+  by_minute = Settings { ..quick_settings(10 * minute, day, minute), shuffles: 99 }
   expect not is_slow(polled(dropouts, minute), monitoring, by_minute)
 }
 
@@ -302,20 +299,20 @@ type Burden = days | dropouts | spans | shuffles | trials
 
 test "enough of any one thing makes a quick search slow" {
   burden = each(Burden.all)
-  (quick, few) = (settings(10 * minute, day), noise(nonstop(60), 100, 1))
+  (quick, few) = (quick_settings(10 * minute, day), noise(nonstop(60), 100, 1))
   expect not is_slow(few, nonstop(60), quick)
   expect match burden {
     :days => is_slow(few, nonstop(6000), quick)
     :dropouts => is_slow(timer(nonstop(60), 3 * minute), nonstop(60), quick)
     :spans => is_slow(few, each_minute(60), quick)
     :shuffles => is_slow(few, nonstop(60), Settings { ..quick, shuffles: 9999 })
-    :trials => is_slow(few, nonstop(60), settings(second, day))
+    :trials => is_slow(few, nonstop(60), quick_settings(second, day))
   }
 }
 
 test "too few dropouts have no rhythm" {
   dropouts = timer(nonstop(1), 5 * hour).first_items(each(0..3))
-  expect analyze(dropouts, nonstop(1), settings(4 * hour, 12 * hour)).fit is none
+  expect analyze(dropouts, nonstop(1), quick_settings(4 * hour, 12 * hour)).fit is none
 }
 
 // A weak timer of 20m 27s. It was announced as 27m 59s, which scores 1.58 to the shuffles' 14.01.
@@ -327,7 +324,7 @@ test "a fit that strays from the winning peak isn't announced" {
   ]
 
   dropouts: List<Time> = ticks.map(tick => tick * 5 * minute)
-  found = analyze(dropouts, office_hours(3), settings(10 * minute, 28 * hour, 5 * minute))
+  found = analyze(dropouts, office_hours(3), quick_settings(10 * minute, 28 * hour, 5 * minute))
   expect found.best_score() > found.score_to_beat()
   expect found.rhythm() is none
 }
@@ -337,8 +334,7 @@ type Decoy = plain | flapping | bad_days | whole_minutes
 fn decoy(kind: Decoy, monitoring: Monitoring, seed: Int) -> List<Time> {
   match kind {
     :plain => noise(monitoring, 40, seed)
-    :flapping =>
-      noise(monitoring, 12, seed).flat_map(t => List<Time>.filled_by(30, i => t + i * 900))
+    :flapping => flapping(noise(monitoring, 12, seed), 30, 900)
     :bad_days => noise(monitoring, 3, seed).flat_map(t => noise(monitored([(t, t + hour)]), 20, t))
     :whole_minutes => noise(monitoring, 150, seed).map(t => t / minute * minute)
   }
@@ -353,7 +349,8 @@ test "records with no rhythm seldom pass for having one" {
   var alarms = 0
   for seed in 100..120 {
     dropouts = decoy(kind, monitoring, seed)
-    chosen = settings(shortest, 6 * shortest, polling.apparent_resolution(dropouts, monitoring))
+    chosen =
+      quick_settings(shortest, 6 * shortest, polling.apparent_resolution(dropouts, monitoring))
     if analyze(dropouts, monitoring, Settings { ..chosen, seed: -seed }).fit is not none {
       alarms += 1
     }
@@ -381,7 +378,11 @@ fn expect_few_alarms(suspect: Int, monitoring: Monitoring, log: fn(Int) -> (List
   var alarms = 0
   for seed in 100..140 {
     (dropouts, resolution) = log(seed)
-    chosen = Settings { ..settings(suspect, suspect + suspect / 500, resolution), seed: -seed }
+    chosen = Settings {
+      ..quick_settings(suspect, suspect + suspect / 500, resolution),
+      seed: -seed,
+    }
+
     if analyze(dropouts, monitoring, chosen).fit is not none { alarms += 1 }
   }
 
@@ -394,7 +395,7 @@ test "random dropouts that are busier by day seldom pass for a rhythm, or for a 
   (monitoring, tick, count) = (nonstop(7), each(1, 5 * minute), each(40, 300))
   expect_few_alarms(97 * minute, monitoring, seed => {
     dropouts = polled(noise(office_hours(7), count, seed) + noise(monitoring, 10, -seed), tick)
-    bursts = settings(10 * minute, day, tick).bursts(dropouts, monitoring)
+    bursts = quick_settings(10 * minute, day, tick).bursts(dropouts, monitoring)
     expect restarts.best_score(bursts.record()) < 1000
     (dropouts, tick)
   })
@@ -406,7 +407,7 @@ test "shuffles have the same chance as the record to pass for a timer that resta
   var with_runs = 0, alarms = 0
   for seed in 100..140 {
     var rng = random.new(-seed)
-    chosen = Settings { ..settings(10 * minute, hour, minute), seed }
+    chosen = Settings { ..quick_settings(10 * minute, hour, minute), seed }
     dropouts = shuffles.scatter(140, monitored([(0, 5 * hour - 1)]), 2 * minute, minute, edit rng)
     bursts = chosen.bursts(polled(dropouts, minute), monitored([(minute, 5 * hour)]))
     score = restarts.best_score(bursts.record())
@@ -427,7 +428,7 @@ test "polling passes for a rhythm no more often than luck allows, however late t
   })
 }
 
-test "nor does it if the spans only have a few ticks each" {
+test "polling seldom passes for a rhythm if the spans only have a few ticks each" {
   set_time_limit(120s)
   (tick, late) = (each(minute, 5 * minute), each(0, second))
   half_ticks = each(3, 4, 5)
@@ -437,7 +438,7 @@ test "nor does it if the spans only have a few ticks each" {
   })
 }
 
-test "nor does it if the ticks on the edges of the spans often go unrecorded" {
+test "polling seldom passes for a rhythm if the ticks on the spans' edges often go unrecorded" {
   set_time_limit(120s)
   monitoring = monitored(List.filled_by(600, i => (10 * i * minute, (10 * i + 2) * minute)))
   (edge, lost_tenths) = (each(0, 2 * minute), each(5, 10))
@@ -448,7 +449,7 @@ test "nor does it if the ticks on the edges of the spans often go unrecorded" {
   })
 }
 
-test "nor does it if nearly every tick has a dropout, given the resolution" {
+test "polling seldom passes for a rhythm if nearly every tick has a dropout, given the resolution" {
   set_time_limit(120s)
   monitoring = nonstop(5)
   expect_few_alarms(each(25, 45) * minute, monitoring, seed => {

@@ -1,12 +1,10 @@
 import ./analysis { Settings }
-import ./folding { Range }
 import ./monitoring { Monitoring, Time }
-import ./samples { hour, minute, monitored, second, timer }
+import ./samples { hour, minute, monitored, quick_settings, second, timer }
 
 // Only tries the one period, and no dropouts count as one unless they're under 10s apart.
 fn analyzed(dropouts: [Time], monitoring: Monitoring, period: Int) -> Analysis {
-  range = Range { shortest: period, longest: period }
-  settings = Settings { range, burst: 10 * second, resolution: 1, shuffles: 19, seed: 1 }
+  settings = Settings { ..quick_settings(period, period), burst: 10 * second }
   analysis.analyze(dropouts, monitoring, settings)
 }
 

@@ -1,18 +1,11 @@
-import ./analysis { Settings }
 import ./branches { Branch }
-import ./folding { Range }
 import ./monitoring { Time }
-import ./samples { day, hour, minute, nonstop, second, timer }
+import ./samples { day, flapping, hour, minute, nonstop, quick_settings, second, timer }
 import ./survey { Job }
 
 fn job(name: Str, dropouts: [Time]) -> Job {
-  range = Range { shortest: hour, longest: 2 * hour }
-  settings = Settings { range, burst: 2 * minute, resolution: second, shuffles: 19, seed: 1 }
+  settings = quick_settings(hour, 2 * hour, second)
   Job { name, branch: Branch { dropouts, monitoring: nonstop(1) }, settings }
-}
-
-fn flapping(times: [Time]) -> List<Time> {
-  times.flat_map(time => List<Time>.filled_by(4, i => time + i * second))
 }
 
 // These loose hourly repeats are just enough to beat the shuffles alone.
@@ -20,7 +13,7 @@ const weak: List<Time> = [hour, 2 * hour + minute, 11 * hour + minute, 12 * hour
 
 test "a doubtful branch keeps its other lines, but gets no period or caution on polling" {
   set_time_limit(120s)
-  lucky = job("Hull", flapping(weak) + [2 * day])
+  lucky = job("Hull", flapping(weak, 4, second) + [2 * day])
   rest = """
       Many dropouts were merged into bursts. To look for a faster timer, lower --burst.
       Not scored: 1 outside the monitored spans.

@@ -1,9 +1,7 @@
-fn monitoring_of(pairs: [(Int, Int)]) -> Monitoring {
-  Monitoring.of(pairs.map(((first, last)) => Span { first, last })) else panic("there are spans")
-}
+import ./samples { monitored }
 
 test "spans are sorted, and joined if they overlap or touch" {
-  monitoring = monitoring_of([(50, 60), (0, 10), (11, 20), (2, 5), (55, 70)])
+  monitoring = monitored([(50, 60), (0, 10), (11, 20), (2, 5), (55, 70)])
   expect monitoring.spans == [Span { first: 0, last: 20 }, Span { first: 50, last: 70 }]
   expect monitoring.total == 42
   expect monitoring.extent() == Span { first: 0, last: 70 }
@@ -14,7 +12,7 @@ expect Monitoring.of([]) is none
 test "the monitored clock counts each monitored moment once" (start: i8, others: List<(i8, u8)>) {
   var pairs: List<(Int, Int)> = [(Int(start), Int(start))]
   for (first, length) in others { pairs.push((Int(first), Int(first) + Int(length % 32))) }
-  monitoring = monitoring_of(pairs)
+  monitoring = monitored(pairs)
 
   var reading = 0
   for time in -130..170 {

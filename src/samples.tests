@@ -1,11 +1,24 @@
-// Made-up records for the tests.
+// Made-up records for the tests, and settings to search them with.
 import random
+import ./analysis { Settings }
+import ./folding { Range }
 import ./monitoring { Monitoring, Span, Time }
 
 pub const second = 1000
 pub const minute = 60_000
 pub const hour = 3_600_000
 pub const day = 86_400_000
+
+// Tries these periods, with the fewest shuffles that are allowed.
+pub fn quick_settings(shortest: Int, longest: Int, resolution: Int = 1) -> Settings {
+  Settings {
+    range: Range { shortest, longest },
+    burst: 2 * minute,
+    resolution,
+    shuffles: 19,
+    seed: 1,
+  }
+}
 
 pub fn monitored(pairs: [(Int, Int)]) -> Monitoring {
   Monitoring.of(pairs.map(((first, last)) => Span { first, last })) else panic("there are spans")
@@ -32,6 +45,11 @@ pub fn timer(monitoring: Monitoring, period: Int, jitter: Int = 0) -> List<Time>
 pub fn noise(monitoring: Monitoring, count: Size, seed: Int) -> List<Time> {
   var rng = random.new(seed)
   List.filled_by(count, _ => monitoring.time_at(rng.below(monitoring.total))).sorted()
+}
+
+// What's logged if the link drops `count` times in a row, `apart` from one another.
+pub fn flapping(times: [Time], count: Size, apart: Int) -> List<Time> {
+  times.flat_map(time => List<Time>.filled_by(count, again => time + again * apart))
 }
 
 // What a monitor logs if it checks every `tick`, and stamps the time up to `late` after that.

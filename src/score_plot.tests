@@ -1,5 +1,5 @@
 import ./analysis { Settings }
-import ./samples { day, hour, minute, nonstop, timer }
+import ./samples { day, hour, minute, nonstop, quick_settings, timer }
 
 const axes = Axes {
   frame: full_size,
@@ -18,7 +18,7 @@ test "a range of one period still has a tick" {
 }
 
 test "a bar above every score is still inside the frame, and no stem clears it" {
-  settings = Settings { range: axes.range, burst: 0, resolution: 1, shuffles: 19, seed: 1 }
+  settings = Settings { ..quick_settings(hour, 4 * hour), burst: 0 }
   found = analysis.analyze(timer(nonstop(1), 97 * minute), nonstop(1), settings)
   frame = Frame { left: 50.0, right: 90.0, top: 0.0, bottom: 100.0 }
   plot = draw_in(frame, found, 600_000, none).map(part => part.text()).join("")

@@ -2,11 +2,13 @@ import random
 import ./folding { Range }
 import ./monitoring { Monitoring, Time }
 import ./polling
-import ./samples { day, hour, minute, monitored, noise, nonstop, polled, second, timer }
+import ./samples {
+  day, hour, minute, monitored, noise, nonstop, polled, quick_settings, second, timer,
+}
 
 fn job(dropouts: [Time], monitoring: Monitoring, range: Range, seed: Int = 1) -> Job {
   resolution = polling.apparent_resolution(dropouts, monitoring)
-  settings = Settings { range, burst: 2 * minute, resolution, shuffles: 19, seed }
+  settings = Settings { ..quick_settings(range.shortest, range.longest, resolution), seed }
   Job { name: "", branch: Branch { dropouts, monitoring }, settings }
 }
 
