@@ -82,7 +82,7 @@ fn Settings.at_five_minutes(self) -> Settings {
   Settings { ..self, resolution: polling.five_minutes }
 }
 
-fn Settings.bursts(self, dropouts: [Time], monitoring: Monitoring) -> Bursts {
+pub fn Settings.bursts(self, dropouts: [Time], monitoring: Monitoring) -> Bursts {
   Bursts(dropouts, monitoring, @resolution, @burst_gap())
 }
 

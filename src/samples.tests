@@ -58,20 +58,3 @@ pub fn polled(times: [Time], tick: Int, late: Int = 0) -> List<Time> {
   ticks.dedup()
   ticks.map(number => number * tick + rng.between(0, late))
 }
-
-// The expiries of a timer that restarts between `runs` runs of 20 to 40 turns. Each restart moves
-// it on by a whole number of `parts` of a turn, so that fraction of the period passes through them
-// all.
-pub fn restarting_timer(period: Int, runs: Int, parts: Int, edit rng: random.Rng) -> List<Time> {
-  var times = List<Time>(), due = rng.below(period)
-  for _ in 0..runs {
-    for _ in 0..max(20, rng.between(10, 40)) {
-      times.push(due)
-      due += period
-    }
-
-    due += rng.between(-1, 2) * period + rng.between(1, parts - 1) * period / parts
-  }
-
-  times
-}
