@@ -2,28 +2,15 @@
 import random { Rng }
 import ./beat { Beat, Record }
 import ./bursts { Bursts }
-import ./folding { Peak, Range, Search }
+import ./folding { Peak, Search }
 import ./monitoring { Monitoring, Time, is_covered }
 import ./polling
 import ./restarts
 import ./rhythm { Rhythm }
 import ./score { Score }
+import ./settings { Settings }
 import ./shuffles
 import ./spacing
-
-// With fewer than 19, more than one random record in 20 would beat them all.
-pub type ShuffleCount = Int where 19 <= it <= 100_000
-
-// Lengths of time are in milliseconds.
-pub data Settings { range: Range, burst: Int, resolution: Int, shuffles: ShuffleCount, seed: Int }
-
-// Dropouts that are closer than this count as one. It stays well below the periods that are tried,
-// or their repeats would merge too. So would those of a timer that's a little longer than `burst`,
-// since they can be logged up to a tick closer than they were.
-pub fn Settings.burst_gap(self) -> Int {
-  in_ticks = if @burst < 2 * @resolution { @burst } else { @burst - @burst % @resolution }
-  min(in_ticks, @range.shortest / 4)
-}
 
 pub type Analysis {
   pub readonly settings: Settings,
@@ -53,20 +40,6 @@ pub fn Analysis.score_to_beat(self) -> Score {
   @shuffle_scores.max() else panic("there are shuffles")
 }
 
-// Roughly how many steps `analyze` takes.
-pub fn work(dropouts: [Time], monitoring: Monitoring, settings: Settings) -> F64 {
-  bursts = settings.bursts(dropouts, monitoring)
-  search = Search { monitoring: bursts.log.monitoring, range: settings.range }
-  search.work(settings.shuffles, bursts.starts.size)
-}
-
-// This much work takes about 20 seconds on four cores.
-pub const slow_work = 5e10
-
-pub fn is_slow(dropouts: [Time], monitoring: Monitoring, settings: Settings) -> Bool {
-  work(dropouts, monitoring, settings) > slow_work
-}
-
 // Gaps in the monitoring give a true period look-alikes, which a coarse fold can't tell from it. So
 // this many of the highest peaks are polished before one is chosen.
 const finalists = 24
@@ -76,14 +49,6 @@ fn best_beat(record: Record, peaks: [Peak], to_beat: Score) -> Beat {
   winners = peaks.filter(peak => peak.score > to_beat).sorted_by(peak => -peak.score)
   beats = winners.first_items(finalists).map(peak => record.polish(Beat.of(peak)))
   beats.max_by(beat => record.score(beat)) else panic("a peak beat the shuffles")
-}
-
-fn Settings.at_five_minutes(self) -> Settings {
-  Settings { ..self, resolution: polling.five_minutes }
-}
-
-pub fn Settings.bursts(self, dropouts: [Time], monitoring: Monitoring) -> Bursts {
-  Bursts(dropouts, monitoring, @resolution, @burst_gap())
 }
 
 // What shuffles score when they're searched for a timer that restarts, as the record is.

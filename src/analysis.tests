@@ -85,43 +85,6 @@ test "a 5m timer that drops the link at half of its ticks isn't given a longer p
   expect rhythm.beat.period.is_near(F64(5 * minute), 1.0)
 }
 
-test "a year at short periods is known to be slow" {
-  dropouts = noise(nonstop(365), 8000, 1)
-  expect is_slow(dropouts, nonstop(365), quick_settings(10 * minute, day))
-  expect not is_slow(dropouts, nonstop(365), quick_settings(6 * hour, day))
-}
-
-fn each_minute(days: Int) -> Monitoring {
-  monitored(List.filled_by(days * 1440, i => (i * minute, i * minute + 59 * second)))
-}
-
-test "a month with a span for each minute is known to be slow, unless polling joins them" {
-  monitoring = each_minute(30)
-  dropouts = noise(monitoring, 500, 1)
-  expect is_slow(dropouts, monitoring, Settings {
-    ..quick_settings(10 * minute, day),
-    shuffles: 99,
-  })
-
-  by_minute = Settings { ..quick_settings(10 * minute, day, minute), shuffles: 99 }
-  expect not is_slow(polled(dropouts, minute), monitoring, by_minute)
-}
-
-type Burden = days | dropouts | spans | shuffles | trials
-
-test "enough of any one thing makes a quick search slow" {
-  burden = each(Burden.all)
-  (quick, few) = (quick_settings(10 * minute, day), noise(nonstop(60), 100, 1))
-  expect not is_slow(few, nonstop(60), quick)
-  expect match burden {
-    :days => is_slow(few, nonstop(6000), quick)
-    :dropouts => is_slow(timer(nonstop(60), 3 * minute), nonstop(60), quick)
-    :spans => is_slow(few, each_minute(60), quick)
-    :shuffles => is_slow(few, nonstop(60), Settings { ..quick, shuffles: 9999 })
-    :trials => is_slow(few, nonstop(60), quick_settings(second, day))
-  }
-}
-
 test "too few dropouts have no rhythm" {
   dropouts = timer(nonstop(1), 5 * hour).first_items(each(0..3))
   expect analyze(dropouts, nonstop(1), quick_settings(4 * hour, 12 * hour)).fit is none

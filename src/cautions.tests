@@ -1,6 +1,6 @@
-import ./analysis { Settings }
 import ./monitoring { Monitoring, Time }
 import ./samples { hour, minute, monitored, quick_settings, second, timer }
+import ./settings { Settings }
 
 // Only tries the one period, and no dropouts count as one unless they're under 10s apart.
 fn analyzed(dropouts: [Time], monitoring: Monitoring, period: Int) -> Analysis {

@@ -1,8 +1,8 @@
 import random
-import ./analysis { Settings }
 import ./samples {
   flapping, minute, noise, nonstop, office_hours, polled, quick_settings, second, timer,
 }
+import ./settings { Settings }
 
 test "the summary counts as many repeats as the chart picks out" {
   set_time_limit(120s)

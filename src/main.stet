@@ -4,7 +4,7 @@ import io
 import system
 import tzdata
 import zone { Zone }
-import ./analysis { Settings, ShuffleCount }
+import ./analysis
 import ./branches { Branch, Files }
 import ./cautions { Given }
 import ./chart
@@ -14,9 +14,11 @@ import ./listing
 import ./monitoring { Monitoring, Time }
 import ./overview
 import ./polling
+import ./settings { Settings, ShuffleCount }
 import ./summary
 import ./survey { Job }
 import ./words
+import ./work
 
 type Period = Duration where it >= 1s, "has to be at least 1s"
 type Gap = Duration where it >= 0s, "can't be negative"
@@ -185,7 +187,7 @@ fn report_alone(options: Options, files: Files, clocks: Zone?) {
     fail Failure { exit_code: bad_input, message }
   }
 
-  if analysis.is_slow(dropouts, monitoring, settings) { io.print_error(slow_warning) }
+  if work.is_slow(dropouts, monitoring, settings) { io.print_error(slow_warning) }
   found = analysis.analyze(dropouts, monitoring, settings)
   doubts = cautions.lines(dropouts, monitoring, found, options.given())
   save_chart(options, chart.svg(dropouts, monitoring, found, doubts, options.branch, clocks))

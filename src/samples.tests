@@ -1,8 +1,8 @@
 // Made-up records for the tests, and settings to search them with.
 import random
-import ./analysis { Settings }
 import ./folding { Range }
 import ./monitoring { Monitoring, Span, Time }
+import ./settings { Settings }
 
 pub const second = 1000
 pub const minute = 60_000

@@ -1,5 +1,5 @@
-import ./analysis { Settings }
 import ./samples { day, hour, minute, nonstop, quick_settings, timer }
+import ./settings { Settings }
 
 const axes = Axes {
   frame: full_size,

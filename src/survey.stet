@@ -1,9 +1,11 @@
 // Searches every branch alone, and decides which rhythms clear the higher bar.
-import ./analysis { Analysis, Settings }
+import ./analysis { Analysis }
 import ./branches { Branch }
 import ./luck { Yardstick }
 import ./rhythm { Rhythm }
 import ./score { Score }
+import ./settings { Settings }
+import ./work
 
 // A branch that's too short to search has no settings.
 pub data Job { name: Text, branch: Branch, settings: Settings? }
@@ -42,13 +44,13 @@ pub fn Finding.is_doubtful(self) -> Bool {
 fn is_bar_raised(jobs: [Job]) -> Bool { jobs.count(job => job.settings is not none) > 1 }
 
 pub fn is_slow(jobs: [Job]) -> Bool {
-  work = jobs.sum(job => {
+  steps = jobs.sum(job => {
     settings = job.settings else return 0.0
-    analysis.work(job.branch.dropouts, job.branch.monitoring, settings)
+    work.steps(job.branch.dropouts, job.branch.monitoring, settings)
   })
 
   // Raising the bar takes as many shuffles again.
-  (if is_bar_raised(jobs) { 2.0 * work } else { work }) > analysis.slow_work
+  (if is_bar_raised(jobs) { 2.0 * steps } else { steps }) > work.slow_steps
 }
 
 fn search_alone(job: Job) -> Finding {

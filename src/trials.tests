@@ -1,10 +1,11 @@
 // Puts made-up logs through the whole search, for the tests of what it finds.
 import random { Rng }
-import ./analysis { Settings, analyze }
+import ./analysis { analyze }
 import ./monitoring { Monitoring, Time }
 import ./polling
 import ./rhythm { Rhythm }
 import ./samples { minute, noise, polled, quick_settings, second }
+import ./settings { Settings }
 
 // How a timer's expiries get into a log. Each drops the link up to `jitter` late, is seen at the
 // next `tick`, and is stamped up to `late` after that.
