@@ -1,11 +1,11 @@
 // Decides whether a record has a rhythm.
-import random { Rng }
+import random
 import ./beat { Beat, Record }
-import ./bursts { Bursts }
+import ./chance
+import ./fitting { best_beat, fit_rhythm, is_earned }
 import ./folding { Peak, Search }
 import ./monitoring { Monitoring, Time, is_covered }
 import ./polling
-import ./restarts
 import ./rhythm { Rhythm }
 import ./score { Score }
 import ./settings { Settings }
@@ -40,78 +40,6 @@ pub fn Analysis.score_to_beat(self) -> Score {
   @shuffle_scores.max() else panic("there are shuffles")
 }
 
-// Gaps in the monitoring give a true period look-alikes, which a coarse fold can't tell from it. So
-// this many of the highest peaks are polished before one is chosen.
-const finalists = 24
-
-// The best beat among the peaks that score above `to_beat`. There has to be one.
-fn best_beat(record: Record, peaks: [Peak], to_beat: Score) -> Beat {
-  winners = peaks.filter(peak => peak.score > to_beat).sorted_by(peak => -peak.score)
-  beats = winners.first_items(finalists).map(peak => record.polish(Beat.of(peak)))
-  beats.max_by(beat => record.score(beat)) else panic("a peak beat the shuffles")
-}
-
-// What shuffles score when they're searched for a timer that restarts, as the record is.
-fn restart_scores(bursts: Bursts, settings: Settings) -> List<Score> {
-  claim result.size == settings.shuffles
-
-  (monitoring, tick) = (bursts.log.monitoring, bursts.log.tick)
-  var rng = random.new(settings.seed), scores = List<Score>()
-  for _ in 0..settings.shuffles {
-    scattered = shuffles.scatter(bursts.starts.size, monitoring, bursts.gap, tick, edit rng)
-    times = shuffles.round(scattered, monitoring, tick)
-    scores.push(restarts.best_score(Record { ..bursts.record(), times }))
-  }
-
-  scores
-}
-
-// True if the rhythm is from these bursts, and has its own beat's score unless it also beats
-// shuffles that may restart.
-spec fn is_earned(rhythm: Rhythm, bursts: Bursts, settings: Settings) -> Bool {
-  rhythm.is_from(bursts)
-    and (rhythm.score == bursts.record().score(rhythm.beat)
-      or restart_scores(bursts, settings).all(score => rhythm.score > score))
-}
-
-// If the timer restarts, the beat only passes through one run, and the others count against it. So
-// it's scored by them all, if shuffles that get the same chance don't do as well.
-fn fit_rhythm(bursts: Bursts, rough: Beat, settings: Settings, to_beat: Score) -> Rhythm {
-  claim is_earned(result, bursts, settings)
-
-  beat = spacing.true_spacing(bursts.record(), rough, settings.burst_gap(), to_beat)
-  by_beat = Rhythm.of(beat, bursts)
-  by_runs = by_beat.scored_by_runs(bursts) else return by_beat
-  if by_runs.beats(restart_scores(bursts, settings)) { by_runs } else { by_beat }
-}
-
-// Each shuffle gets the same search, so it has as many chances to be lucky as the record had.
-fn score_shuffles(bursts: Bursts, settings: Settings, edit rng: Rng) -> List<Score> {
-  claim result.size == settings.shuffles
-
-  (monitoring, count) = (bursts.log.monitoring, bursts.starts.size)
-  var records = List<List<Time>>()
-  for _ in 0..settings.shuffles {
-    records.push(shuffles.scatter(count, monitoring, bursts.gap, bursts.log.tick, edit rng))
-  }
-
-  Search { monitoring, range: settings.range, resolution: settings.resolution }.best_scores(records)
-}
-
-// The scores of more shuffles like those of `analyze`, which draws its own from stream 0.
-pub fn fresh_scores(
-  dropouts: [Time],
-  monitoring: Monitoring,
-  settings: Settings,
-  stream: Int,
-) -> List<Score> uses nothing {
-  require stream > 0
-  claim result.size == settings.shuffles
-
-  var rng = random.stream(settings.seed, stream)
-  score_shuffles(settings.bursts(dropouts, monitoring), settings, edit rng)
-}
-
 fn analyze_at_resolution(dropouts: [Time], given: Monitoring, settings: Settings) -> Analysis {
   claim result.settings == settings
   claim if result.fit is some(fit) { is_earned(fit, settings.bursts(dropouts, given), settings) }
@@ -125,7 +53,7 @@ fn analyze_at_resolution(dropouts: [Time], given: Monitoring, settings: Settings
   peaks = curve.filter_map(peak => peak)
   best = peaks.max_by(peak => peak.score)
 
-  shuffle_scores = score_shuffles(bursts, settings, edit rng)
+  shuffle_scores = chance.trial_scores(bursts, settings, edit rng)
   to_beat = shuffle_scores.max() else panic("there are shuffles")
   var fit: Rhythm? = none
   if best is some(peak) and peak.score > to_beat {

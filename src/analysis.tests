@@ -147,23 +147,6 @@ fn polled_noise(
   polled(ticks.filter(_ => rng.below(100) < percent), tick, late)
 }
 
-// Bursts that are this crowded keep to every other tick for a long time, by chance.
-test "shuffles have the same chance as the record to pass for a timer that restarts" {
-  set_time_limit(120s)
-  var with_runs = 0, alarms = 0
-  for seed in 100..140 {
-    var rng = random.new(-seed)
-    chosen = Settings { ..quick_settings(10 * minute, hour, minute), seed }
-    dropouts = shuffles.scatter(140, monitored([(0, 5 * hour - 1)]), 2 * minute, minute, edit rng)
-    bursts = chosen.bursts(polled(dropouts, minute), monitored([(minute, 5 * hour)]))
-    score = restarts.best_score(bursts.record())
-    with_runs += Int(score > 0)
-    alarms += Int(restart_scores(bursts, chosen).all(other => score > other))
-  }
-
-  expect with_runs >= 20 and alarms <= 8
-}
-
 test "polling passes for a rhythm no more often than luck allows, however late the stamps" {
   set_time_limit(120s)
   (tick, late) = (each(minute, 5 * minute), each(0, second, 5 * second))

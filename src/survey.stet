@@ -1,6 +1,7 @@
 // Searches every branch alone, and decides which rhythms clear the higher bar.
 import ./analysis { Analysis }
 import ./branches { Branch }
+import ./chance
 import ./luck { Yardstick }
 import ./rhythm { Rhythm }
 import ./score { Score }
@@ -65,7 +66,7 @@ fn greatest_luck(findings: [Finding]) -> F64 {
   for at, finding in findings {
     alone = finding.alone else continue
     branch = finding.job.branch
-    fresh = analysis.fresh_scores(branch.dropouts, branch.monitoring, alone.settings, at + 1)
+    fresh = chance.fresh_scores(branch.dropouts, branch.monitoring, alone.settings, at + 1)
     greatest = max(greatest, Yardstick.of(alone.shuffle_scores).luck(fresh))
   }
 
