@@ -1,4 +1,7 @@
-// Decides whether a record has a rhythm.
+// Decides whether a record has a rhythm. Its best trial period has to beat the shuffles, and then
+// so does the period that's fitted to it.
+part busy_polls
+
 import random
 import ./beat { Beat, Record }
 import ./chance
@@ -67,82 +70,15 @@ fn analyze_at_resolution(dropouts: [Time], given: Monitoring, settings: Settings
   Analysis { settings, bursts: starts.size, curve, best, shuffle_scores, fit }
 }
 
-// A timer that fills many five-minute ticks is seen up to five minutes late, so at a resolution of
-// a minute, only the ticks or a multiple line up. This looks for it among those ticks, if it's
-// other than `fit`. It has to be tight and win by far, or luck or a busy hour could displace a true
-// 5m rhythm.
-fn timer_behind_polls(
-  dropouts: [Time],
-  monitoring: Monitoring,
-  settings: Settings,
-  fit: Rhythm,
-) -> Rhythm? {
-  claim if result is some(timer) {
-    at_ticks = settings.at_five_minutes()
-    is_earned(timer, at_ticks.bursts(dropouts, monitoring), at_ticks)
-  }
-
-  // It beats as many shuffles of those ticks as were asked for.
-  claim if result is some(timer) {
-    full = analyze_at_resolution(dropouts, monitoring, settings.at_five_minutes())
-    full.shuffle_scores.size == settings.shuffles and full.shuffle_scores.all(s => timer.score > s)
-  }
-
-  coarse = settings.at_five_minutes()
-
-  // A few shuffles rule out most logs, so only the rest pay for a second search in full.
-  glance = analyze_at_resolution(dropouts, monitoring, Settings { ..coarse, shuffles: 19 })
-  timer = try glance.rhythm()
-  is_tight = timer.beat.window() < F64(2 * coarse.resolution)
-  is_same = (timer.beat.period - fit.beat.period).abs() < 1.0
-  if is_same or not is_tight or 2 * glance.best_score() <= 3 * glance.score_to_beat() {
-    return none
-  }
-
-  if settings.shuffles == 19 { return timer }
-  full = analyze_at_resolution(dropouts, monitoring, coarse)
-  full.rhythm()
-}
-
-// If `fit` is a multiple of such a timer, the timer can be found among its fractions, even when
-// it's too weak to win a search of its own. It may also be half a multiple, which passes through
-// two of the timer's ticks.
-fn fraction_behind_polls(
-  dropouts: [Time],
-  monitoring: Monitoring,
-  settings: Settings,
-  fit: Rhythm,
-  to_beat: Score,
-) -> Rhythm? {
-  claim if result is some(timer) {
-    at_ticks = settings.at_five_minutes()
-    is_earned(timer, at_ticks.bursts(dropouts, monitoring), at_ticks)
-  }
-
-  coarse = settings.at_five_minutes()
-  bursts = coarse.bursts(dropouts, monitoring)
-  record = bursts.record()
-  var best: Rhythm? = none
-  for multiple in [fit.beat, spacing.every_nth(fit.beat, 2, 0)] {
-    // A half has to be two ticks.
-    if record.ticks_in(multiple.period) < 4 { continue }
-    found = fit_rhythm(bursts, record.polish(multiple), coarse, to_beat)
-    if found.score > (best?.score else 0) { best = found }
-  }
-
-  timer = try best
-  if timer.beat.period < 0.75 * fit.beat.period { timer } else { none }
-}
-
 pub fn analyze(dropouts: [Time], monitoring: Monitoring, settings: Settings) -> Analysis
     uses nothing {
   claim result.settings == settings
 
-  // However the period was come by, it's judged by its own score on these dropouts.
+  // However the period was come by, its score is from these dropouts. That's the score of its own
+  // beat, or else of its timer's runs, which also beat shuffles that were searched for runs.
   claim if result.fit is some(fit) {
-    at_ticks = settings.at_five_minutes()
     is_earned(fit, settings.bursts(dropouts, monitoring), settings)
-      or is_earned(fit, at_ticks.bursts(dropouts, monitoring), at_ticks)
+      or is_earned_at_ticks(fit, dropouts, monitoring, settings)
   }
 
   claim if result.fit is some(fit) {
