@@ -13,7 +13,6 @@ import ./rhythm { Rhythm }
 import ./score { Score }
 import ./settings { Settings }
 import ./shuffles
-import ./spacing
 
 pub type Analysis {
   pub readonly settings: Settings,

@@ -28,6 +28,11 @@ pub fn Beat.cell(self, time: Int) -> Int {
 
 pub fn Beat.due(self, turn: Int) -> F64 { @anchor + F64(turn) * @period }
 
+// The beat that keeps one turn in every `step`, starting from `turn`.
+pub fn Beat.every_nth(self, step: Int, turn: Int) -> Beat {
+  Beat { anchor: @due(turn), period: @period * F64(step), columns: @columns * step }
+}
+
 // How many windows' worth of time lies between turn 0's and this time.
 fn Beat.windows_before(self, time: Int) -> F64 {
   turns = @position(time) / F64(@columns)

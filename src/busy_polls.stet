@@ -70,7 +70,7 @@ fn fraction_behind_polls(
   bursts = at_ticks.bursts(dropouts, monitoring)
   record = bursts.record()
   var best: Rhythm? = none
-  for multiple in [fit.beat, spacing.every_nth(fit.beat, 2, 0)] {
+  for multiple in [fit.beat, fit.beat.every_nth(2, 0)] {
     // A half has to be two ticks.
     if record.ticks_in(multiple.period) < 4 { continue }
     found = fit_rhythm(bursts, record.polish(multiple), at_ticks, to_beat)

@@ -1,18 +1,22 @@
 // Guesses a timer's period from the gaps between dropouts, which restarts hardly disturb.
 import ./beat { Beat, Record }
-import ./monitoring { Time }
 
 // Other dropouts may come between two repeats, so gaps are taken to this many later ones.
 const neighbors = 8
 
-// From each time to each of the next `count`.
-fn sorted_gaps(times: [Time], count: Size) -> List<Int> {
+// From each time, or each turn, to each of the next `count`.
+fn sorted_gaps(values: [Int], count: Size) -> List<Int> {
   var gaps = List<Int>()
-  for at, time in times {
-    for later in times[at + 1..].first_items(count) { gaps.push(later - time) }
+  for at, value in values {
+    for later in values[at + 1..].first_items(count) { gaps.push(later - value) }
   }
 
   gaps.sorted()
+}
+
+fn median_gap(record: Record) -> Int? {
+  gaps = sorted_gaps(record.times, 1)
+  gaps.get(gaps.size / 2)
 }
 
 // Each gap begins a bunch, with those that are up to `width` longer. Chance makes one `usual` in
@@ -45,8 +49,7 @@ const nearly_as_full = 0.7
 // The shortest bunch that's about as full as any, and its width.
 fn first_bunch(record: Record) -> (List<Int>, Int)? {
   gaps = sorted_gaps(record.times, neighbors)
-  next = sorted_gaps(record.times, 1)
-  typical = try next.get(next.size / 2)
+  typical = try median_gap(record)
 
   // A wider bunch could hold the gaps of both one turn and two.
   var best = Bunches(record, gaps, record.resolution), width = 2 * record.resolution
@@ -76,4 +79,28 @@ pub fn likely_beats(record: Record) -> List<Beat> {
     if most < 2 { return none }
     Beat { anchor: 0.0, period, columns: (period / F64(2 * width)).to_int_clamped(2, most) }
   })
+}
+
+// A median gap that's below this share of the period may be the lag between branches with the same
+// timer.
+const least_median = 0.75
+
+// A beat whose period is the median gap, which jumps don't bend, with a window like the steady one.
+pub fn median_beat(record: Record, steady: Beat) -> Beat? {
+  period = F64(try median_gap(record))
+  most = record.ticks_in(period)
+  if most < 2 or period < least_median * steady.period { return none }
+  Beat { ..steady, period, columns: (period / steady.window()).to_int_clamped(2, most) }
+}
+
+// Misses make some gaps twice or three times the spacing, and a few may be as common as it is.
+const gaps_to_try = 4
+
+// One turn, and the commonest gaps between these turns.
+pub fn likely_steps(turns: [Int]) -> List<Int> {
+  var counts = Map<Int, Int>(), steps: List<Int> = [1]
+  for gap in sorted_gaps(turns, 1) { counts.increment(gap) }
+  ranked = counts.map((gap, count) => (-count, gap)).sorted()
+  for (_, gap) in ranked.first_items(gaps_to_try) { steps.push_unique(gap) }
+  steps
 }

@@ -1,4 +1,4 @@
-import ./monitoring { Monitoring }
+import ./monitoring { Monitoring, Time }
 import ./samples { day, hour, minute, noise, nonstop, office_hours, polled, second, timer }
 
 fn likely_periods(times: [Time], monitoring: Monitoring, tick: Int) -> List<F64> {
@@ -26,3 +26,13 @@ test "the lag between two branches with the same timer isn't its period" {
 
 expect likely_periods([], nonstop(1), 1) == []
 expect likely_periods([hour], nonstop(1), 1) == []
+
+test "the median gap is a guess at the period, unless it's much shorter than the steady one" {
+  record = Record { times: timer(nonstop(1), hour), monitoring: nonstop(1), resolution: second }
+  steady = Beat { anchor: 0.0, period: F64(80 * minute), columns: 8 }
+  expect median_beat(record, steady) == Beat { anchor: 0.0, period: F64(hour), columns: 6 }
+  expect median_beat(record, Beat { ..steady, period: F64(81 * minute) }) is none
+}
+
+expect likely_steps([0, 3, 6, 12, 15, 17]) == [1, 3, 2, 6]
+expect likely_steps([]) == [1]

@@ -3,8 +3,7 @@
 import ./beat { Beat, Hit, Record }
 import ./gaps
 import ./monitoring { Monitoring, Span, Time }
-import ./score { Contrast, Score, min_repeats }
-import ./spacing { every_nth, line_cost }
+import ./score { Contrast, Score, line_cost, min_repeats }
 
 // Without a run of this many turns, the jumps may be the ticks of a monitor that wasn't detected.
 const long_run = 20.0
@@ -149,7 +148,7 @@ fn Account.new(
 // For jumps by whole turns of the steady beat, which leave each run on a line of its multiple. All
 // the hits are on one such line or another, so it takes few of them to show a jump.
 fn account_on_lines(record: Record, steady: Beat, hits: [Hit], step: Int) -> Account {
-  multiple = every_nth(steady, step, 0)
+  multiple = steady.every_nth(step, 0)
   runs = find_runs(hits.map(hit => hit.time), multiple, 1)
   Account(record, runs, multiple, step, run => {
     turn = (anchor_through(run, multiple.period) - steady.anchor) / steady.period
@@ -175,32 +174,6 @@ fn narrowing_accounts(record: Record, rough: Beat) -> List<Account> {
       return accounts
     }
   }
-}
-
-fn gaps_between(values: [Int]) -> List<Int> {
-  List.filled_by(max(values.size - 1, 0), at => values[at + 1] - values[at])
-}
-
-// Misses make some gaps twice or three times the spacing, and a few may be as common as it is.
-const gaps_to_try = 4
-
-// One turn, and the commonest gaps between these turns.
-fn likely_steps(turns: [Int]) -> List<Int> {
-  var counts = Map<Int, Int>(), steps: List<Int> = [1]
-  for gap in gaps_between(turns) { counts.increment(gap) }
-  ranked = counts.map((gap, count) => (-count, gap)).sorted()
-  for (_, gap) in ranked.first_items(gaps_to_try) { steps.push_unique(gap) }
-  steps
-}
-
-// A beat whose period is the median gap, which jumps don't bend, with a window like the steady one.
-// A much shorter gap is left alone, since it may be the lag between branches with the same timer.
-fn at_median_gap(record: Record, steady: Beat) -> Beat? {
-  gaps = gaps_between(record.times).sorted()
-  period = F64(try gaps.get(gaps.size / 2))
-  most = record.ticks_in(period)
-  if most < 2 or period < 0.75 * steady.period { return none }
-  Beat { ..steady, period, columns: (period / steady.window()).to_int_clamped(2, most) }
 }
 
 // The turns from one restart to the next, in the run that has the most.
@@ -245,12 +218,12 @@ pub fn score_at(record: Record, period: F64) -> Score {
 fn best_account(record: Record, steady: Beat) -> Account? {
   tally = record.tally(steady)
   var accounts = List<Account>()
-  for step in likely_steps(tally.turns()) {
+  for step in gaps.likely_steps(tally.turns()) {
     accounts.push(account_on_lines(record, steady, tally.hits, step))
-    accounts += narrowing_accounts(record, every_nth(steady, step, 0))
+    accounts += narrowing_accounts(record, steady.every_nth(step, 0))
   }
 
-  if at_median_gap(record, steady) is some(beat) { accounts += narrowing_accounts(record, beat) }
+  if gaps.median_beat(record, steady) is some(beat) { accounts += narrowing_accounts(record, beat) }
   if account_from_gaps(record) is some(account) { accounts.push(account) }
 
   best = try accounts.max_by(account => account.merit)

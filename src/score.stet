@@ -44,4 +44,7 @@ pub inline fn Contrast.may_beat(self, floor: Score) -> Bool {
     > F64(floor) * F64(@cells) * @other_cells * hits * max(cells - hits, 0.0)
 }
 
+// What a line has to add to the score, so that picking it out of `step` others wasn't just luck.
+pub fn line_cost(step: Int) -> F64 { 100.0 * (F64(step).ln() + 3.0) }
+
 pub fn text(score: Score) -> Text { "{score / 100}.{(score % 100).zero_pad(2)}" }

@@ -3,7 +3,7 @@
 import ./beat { Beat, Hit, Record, fewest_columns }
 import ./pauses
 import ./restarts
-import ./score { Contrast, Score, min_repeats }
+import ./score { Contrast, Score, line_cost, min_repeats }
 
 // Periods below two ticks, or clearly below `shortest`, aren't tried.
 fn is_too_short(record: Record, period: F64, shortest: Int) -> Bool {
@@ -49,11 +49,6 @@ fn best_fraction(record: Record, beat: Beat, shortest: Int) -> Beat {
   best
 }
 
-// The beat that keeps one turn in every `step`, starting from `turn`.
-pub fn every_nth(beat: Beat, step: Int, turn: Int) -> Beat {
-  Beat { anchor: beat.due(turn), period: beat.period * F64(step), columns: beat.columns * step }
-}
-
 // Wound at `step` times the period, the turns with the same remainder form one line.
 data Line { remainder: Int, hits: Int }
 
@@ -68,16 +63,13 @@ fn lines_of(hit_turns: [Int], step: Int) -> List<Line> {
 // Branches with the same timer each draw a line, and a short period may pass through several.
 const most_lines = 16
 
-// What a line has to add to the score, so that picking it out of `step` others wasn't just luck.
-pub fn line_cost(step: Int) -> F64 { 100.0 * (F64(step).ln() + 3.0) }
-
 // The shortest spacing at which the first of these lines is part of a timer's timetable, if there
 // is one. That may be a multiple of the period, as when a job on weekdays has retries.
 fn timer_that_pauses(record: Record, beat: Beat, step: Int, remainders: [Int]) -> Beat? {
   offsets = remainders.map(remainder => (remainder - remainders[0]).floor_mod(step))
   for apart in 1..step {
     if step % apart != 0 { continue }
-    own = every_nth(beat, apart, remainders[0])
+    own = beat.every_nth(apart, remainders[0])
     lines = offsets.filter(offset => offset % apart == 0).map(offset => offset / apart)
     if lines.size > 1 and pauses.is_timetable(record, own, step / apart, lines) { return own }
   }
@@ -118,7 +110,7 @@ fn best_multiple(record: Record, beat: Beat) -> Beat {
   }
 
   timer_that_pauses(record, beat, best_step, best_lines)
-    else every_nth(beat, best_step, best_lines[0])
+    else beat.every_nth(best_step, best_lines[0])
 }
 
 spec fn is_common_step(turns: [Int], step: Int) -> Bool {
@@ -158,7 +150,7 @@ fn skip_empty_turns(record: Record, beat: Beat) -> Beat {
     turns = record.tally(spaced).turns()
     step = longest_step(turns)
     if step <= 1 { return spaced }
-    spaced = every_nth(spaced, step, turns[0])
+    spaced = spaced.every_nth(step, turns[0])
   }
 }
 
