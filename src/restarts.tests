@@ -1,4 +1,5 @@
 import random { Rng }
+import ./monitoring { Monitoring, Time }
 import ./samples {
   day, hour, minute, monitored, noise, nonstop, office_hours, polled, quick_settings, second, timer,
 }
