@@ -3,6 +3,7 @@ import ./beat { Beat, Record }
 import ./bursts { Bursts }
 import ./chance { restart_scores }
 import ./folding { Peak }
+import ./restarts
 import ./rhythm { Rhythm }
 import ./score { Score }
 import ./settings { Settings }
@@ -32,8 +33,9 @@ pub spec fn is_earned(rhythm: Rhythm, bursts: Bursts, settings: Settings) -> Boo
 pub fn fit_rhythm(bursts: Bursts, rough: Beat, settings: Settings, to_beat: Score) -> Rhythm {
   claim is_earned(result, bursts, settings)
 
-  beat = spacing.true_spacing(bursts.record(), rough, settings.burst_gap(), to_beat)
+  from_gaps = restarts.account_from_gaps(bursts.record())
+  beat = spacing.true_spacing(bursts.record(), rough, from_gaps, settings.burst_gap(), to_beat)
   by_beat = Rhythm.of(beat, bursts)
-  by_runs = by_beat.scored_by_runs(bursts) else return by_beat
+  by_runs = by_beat.scored_by_runs(from_gaps) else return by_beat
   if by_runs.beats(restart_scores(bursts, settings)) { by_runs } else { by_beat }
 }

@@ -1,9 +1,10 @@
 // A fitted beat, with the dropouts that bear it out.
+import ./accounts { Account }
 import ./beat { Beat, Hit, are_separate }
 import ./bursts { Bursts }
 import ./monitoring { Time }
 import ./polling { Log }
-import ./restarts
+import ./restarts { account_from_gaps }
 import ./score { Score, min_repeats }
 import ./spacing { fit_no_multiple }
 
@@ -24,7 +25,7 @@ pub type Rhythm {
 // is a dropout on that beat.
 pub spec fn Rhythm.is_from(self, bursts: Bursts) -> Bool {
   (@score == bursts.record().score(@beat)
-      or @score == restarts.score_at(bursts.record(), @beat.period))
+      or @score == restarts.score_at(account_from_gaps(bursts.record()), @beat.period))
     and every repeat in @repeats {
       bursts.log.stamps.has(repeat.time) and any start in bursts.starts {
         start == bursts.log.searched_time(repeat.time) and @beat.is_in_window(repeat.turn, start)
@@ -53,10 +54,14 @@ pub fn Rhythm.of(beat: Beat, bursts: Bursts) -> Rhythm {
 }
 
 // The same rhythm with the score of all its timer's runs, if it restarts and that's higher.
-pub fn Rhythm.scored_by_runs(self, bursts: Bursts) -> Rhythm? {
-  claim if result is some(rhythm) and @is_from(bursts) { rhythm.is_from(bursts) }
+pub fn Rhythm.scored_by_runs(self, from_gaps: Account?) -> Rhythm? {
+  claim every bursts: Bursts {
+    if @is_from(bursts) and identical(from_gaps, account_from_gaps(bursts.record())) {
+      if result is some(rhythm) { rhythm.is_from(bursts) }
+    }
+  }
 
-  score = restarts.score_at(bursts.record(), @beat.period)
+  score = restarts.score_at(from_gaps, @beat.period)
   if score > @score and @repeats.size >= min_repeats { Rhythm { ..self, score } } else { none }
 }
 

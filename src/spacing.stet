@@ -1,5 +1,6 @@
 // Dropouts that line up at one period also line up at its half, and in two lines at its double.
 // This module picks the true spacing among those, even if it lies outside the searched range.
+import ./accounts { Account }
 import ./beat { Beat, Hit, Record, fewest_columns }
 import ./pauses
 import ./restarts
@@ -155,8 +156,14 @@ fn skip_empty_turns(record: Record, beat: Beat) -> Beat {
 }
 
 // Fractions come first, so that the multiples are judged on every repeat that there is. `to_beat`
-// is the best score of a shuffle.
-pub fn true_spacing(record: Record, beat: Beat, shortest: Int, to_beat: Score) -> Beat {
+// is the best score of a shuffle, and `from_gaps` has any runs that the record's gaps lead to.
+pub fn true_spacing(
+  record: Record,
+  beat: Beat,
+  from_gaps: Account?,
+  shortest: Int,
+  to_beat: Score,
+) -> Beat {
   claim fit_no_multiple(record.tally(result).hits)
 
   finest = record.polish(best_fraction(record, beat, shortest))
@@ -164,6 +171,6 @@ pub fn true_spacing(record: Record, beat: Beat, shortest: Int, to_beat: Score) -
 
   // Polishing may narrow the window, and lose the only hits that ruled out a multiple.
   steady = skip_empty_turns(record, record.polish(spaced))
-  own = restarts.beat_of_one_run(record, steady, to_beat) else steady
+  own = restarts.beat_of_one_run(record, steady, from_gaps, to_beat) else steady
   skip_empty_turns(record, pauses.with_every_repeat(record, own, to_beat))
 }

@@ -15,7 +15,8 @@ fn spacing_from(
   record = Record { times: (expiries + others).sorted(), monitoring, resolution: second }
   anchor = F64(expiries[0])
   columns = (guess / F64(minute)).to_int() else panic("the guess is finite")
-  true_spacing(record, record.polish(Beat { anchor, period: guess, columns }), burst, 0).period
+  rough = record.polish(Beat { anchor, period: guess, columns })
+  true_spacing(record, rough, restarts.account_from_gaps(record), burst, 0).period
 }
 
 fn is_about(found: F64, expected: Int) -> Bool { (found - F64(expected)).abs() < F64(second) }
