@@ -90,7 +90,7 @@ pub fn narrowing(record: Record, rough: Beat) -> List<Account> {
     is_better = accounts.all(other => account.merit > other.merit)
     accounts.push(account)
 
-    most = record.ticks_in(beat.period)
+    most = record.most_columns_in(beat.period)
     if beat.columns < most {
       beat.columns = min(beat.columns + max(beat.columns / 2, 1), most)
     } else if not is_better {

@@ -57,7 +57,7 @@ test "too few dropouts have no rhythm" {
 }
 
 // A weak timer of 20m 27s. It was announced as 27m 59s, which scores 1.58 to the shuffles' 14.01.
-test "a fit that strays from the winning peak isn't announced" {
+test "a fit that wanders from the winning peak isn't announced" {
   set_time_limit(120s)
   ticks = [
     108, 120, 124, 144, 145, 148, 149, 197, 198, 422, 423, 443, 463, 464, 471, 472, 484, 488, 492,

@@ -3,10 +3,10 @@ import ./folding { Peak }
 import ./monitoring { Monitoring, Time }
 import ./score { Contrast, Score, min_repeats }
 
-// Unless a turn is too short to have this many ticks.
+// Unless a turn is too short for this many windows of the resolution.
 pub const fewest_columns = 4
 
-// A fitted period may fall a hair short of the true one, by less than this many ticks.
+// A fitted period may fall a hair short of the true one, by less than this share of the resolution.
 const fitting_error = 0.01
 
 // Repeats are due at `anchor + turn * period`, in milliseconds since 1970. Each has a
@@ -60,21 +60,22 @@ pub spec fn Beat.is_in_window(self, turn: Int, time: Time) -> Bool {
 
 pub fn Tally.turns(self) -> List<Int> { @hits.map(hit => hit.turn) }
 
-// The times are sorted and monitored. No window is tightened below `resolution`. If the times can
-// only fall on ticks, the spans reach half a `tick` beyond their first and last.
+// The times are sorted and monitored. No window is tightened below `resolution`, which is what they
+// are good to. If they've been moved onto a monitor's ticks, those are `tick` apart, and the spans
+// reach half of that beyond their first and last. Otherwise `tick` is 1, whatever the resolution.
 pub data Record { times: [Time], monitoring: read Monitoring, resolution: Int, tick: Int = 1 }
 
-// The turns whose windows were monitored at all, as runs from a first turn to just past a last.
+// The turns whose windows were monitored at all, as ranges from a first turn to just past a last.
 pub fn Record.monitored_turns(self, beat: Beat) -> List<(Int, Int)> {
-  var runs = List<(Int, Int)>()
+  var ranges = List<(Int, Int)>()
   for span in @monitoring.spans {
     var from = beat.cell(span.first + @tick / 2).ceil_div(beat.columns)
-    if runs.last() is some((_, counted)) { from = max(from, counted) }
+    if ranges.last() is some((_, counted)) { from = max(from, counted) }
     to = beat.cell(span.last - (@tick - 1) / 2).floor_div(beat.columns) + 1
-    if from < to { runs.push((from, to)) }
+    if from < to { ranges.push((from, to)) }
   }
 
-  runs
+  ranges
 }
 
 pub fn Record.tally(self, beat: Beat) -> Tally {
@@ -118,14 +119,14 @@ pub fn Record.tally(self, beat: Beat) -> Tally {
 
 pub fn Record.score(self, beat: Beat) -> Score { @tally(beat).contrast.score() }
 
-// The whole ticks in a period, which is the most columns that it can have.
-pub fn Record.ticks_in(self, period: F64) -> Int {
+// The most columns that a period can have, since no window is narrower than the resolution.
+pub fn Record.most_columns_in(self, period: F64) -> Int {
   (period / F64(@resolution) + fitting_error).floor().to_int() else panic("a period is finite")
 }
 
 // The same beat, with the width of window that scores best.
 pub fn Record.tighten(self, beat: Beat) -> Beat {
-  most = @ticks_in(beat.period)
+  most = @most_columns_in(beat.period)
   var choices: List<Beat> = [Beat { ..beat, columns: most.clamp(2, fewest_columns) }]
   loop {
     columns = choices[choices.size - 1].columns

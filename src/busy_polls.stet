@@ -72,7 +72,7 @@ fn fraction_behind_polls(
   var best: Rhythm? = none
   for multiple in [fit.beat, fit.beat.every_nth(2, 0)] {
     // A half has to be two ticks.
-    if record.ticks_in(multiple.period) < 4 { continue }
+    if record.most_columns_in(multiple.period) < 4 { continue }
     found = fit_rhythm(bursts, record.polish(multiple), at_ticks, to_beat)
     if found.score > (best?.score else 0) { best = found }
   }

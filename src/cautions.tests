@@ -11,8 +11,8 @@ fn analyzed(dropouts: [Time], monitoring: Monitoring, period: Int) -> Analysis {
 // A timer with 45 repeats, and `others` dropouts off its beat.
 fn cautions_on_timer(period: Int, others: Size = 0, given: Given = Given {}) -> List<Text> {
   monitoring = monitored([(0, 45 * period)])
-  strays = List<Time>.filled_by(others, i => 7 * i * period + period / 2 + i * period / 17)
-  dropouts = timer(monitoring, period) + strays
+  off_beat = List<Time>.filled_by(others, i => 7 * i * period + period / 2 + i * period / 17)
+  dropouts = timer(monitoring, period) + off_beat
   found = analyzed(dropouts, monitoring, period)
   expect found.rhythm()?.repeats.size == 45 and found.bursts == 45 + others
   lines(dropouts, monitoring, found, given)

@@ -75,7 +75,7 @@ pub fn likely_beats(record: Record) -> List<Beat> {
   var periods: List<F64> = [bunch.sum(gap => F64(gap)) / F64(bunch.size)]
   periods.push_unique(F64(bunch[bunch.size / 2]))
   periods.filter_map(period => {
-    most = record.ticks_in(period)
+    most = record.most_columns_in(period)
     if most < 2 { return none }
     Beat { anchor: 0.0, period, columns: (period / F64(2 * width)).to_int_clamped(2, most) }
   })
@@ -88,7 +88,7 @@ const least_median = 0.75
 // A beat whose period is the median gap, which jumps don't bend, with a window like the steady one.
 pub fn median_beat(record: Record, steady: Beat) -> Beat? {
   period = F64(try median_gap(record))
-  most = record.ticks_in(period)
+  most = record.most_columns_in(period)
   if most < 2 or period < least_median * steady.period { return none }
   Beat { ..steady, period, columns: (period / steady.window()).to_int_clamped(2, most) }
 }

@@ -32,6 +32,15 @@ fn after_repeats(turns: [Turn], lag: Int) -> Contrast {
   Contrast { hits, cells, other_hits, other_cells: F64(earlier.size - cells) }
 }
 
+// In a stretch, the turn after a repeat is hit nearly as often as the full lines are. A timer that
+// restarts may also draw lines side by side, but only one at a time, so that turn is hardly ever
+// hit. Misses and the ends of stretches may make it up to this many times rarer.
+const follower_shortfall = 3.0
+
+// A line is active if its hit rate is this far along the way from the rest's to the full lines'.
+// That's under half, since a stretch may only reach the lines at its ends some of the time.
+const active_level = 0.25
+
 // True if the beat's turns only favor these `lines` of `step` times its period because the timer
 // pauses. It's taken to be active on any line that's clearly fuller than the rest.
 pub fn is_timetable(record: Record, beat: Beat, step: Int, lines: [Int]) -> Bool {
@@ -39,13 +48,12 @@ pub fn is_timetable(record: Record, beat: Beat, step: Int, lines: [Int]) -> Bool
   full = hit_rate(turns.filter(turn => lines.has(turn.number.floor_mod(step))))
   rest = hit_rate(turns.filter(turn => not lines.has(turn.number.floor_mod(step))))
 
-  // A timer that restarts may also draw lines side by side, but only one at a time.
   next = after_repeats(turns, 1)
-  if F64(next.hits) < F64(next.cells) * full / 3.0 { return false }
+  if F64(next.hits) < F64(next.cells) * full / follower_shortfall { return false }
 
   var active = Set<Int>()
   for line, its_turns in turns.group_by(turn => turn.number.floor_mod(step)) {
-    if hit_rate(its_turns) > rest + (full - rest) / 4.0 { active.add(line) }
+    if hit_rate(its_turns) > rest + (full - rest) * active_level { active.add(line) }
   }
 
   var filled = 0
@@ -76,20 +84,30 @@ fn near_misses(record: Record, beat: Beat, empty: Set<Int>) -> List<F64> {
   near.map(hit => (F64(hit.time) - beat.due(hit.turn)).abs()).sorted_by(error => error)
 }
 
+// An empty turn is taken to be in a stretch if there's a repeat within this many turns of it. That
+// reaches over a miss beside it, but hardly into a pause.
+const reach = 2
+
+fn empty_turns_in_stretches(hit_turns: [Int]) -> Set<Int> {
+  near = hit_turns.flat_map(turn => List.filled_by(2 * reach + 1, at => turn - reach + at))
+  Set.of(near).difference(Set.of(hit_turns))
+}
+
+// The widening stops before it would be expected to take in more chance dropouts than this.
+const most_by_chance = 0.5
+
 // The window that scores best may leave out a few repeats. If the timer pauses, this widens it to
 // reach those in its stretches, so long as that doesn't change whether it tops `to_beat`.
 pub fn with_every_repeat(record: Record, beat: Beat, to_beat: Score) -> Beat {
   if not does_pause(turns_of(record, beat)) { return beat }
   tally = record.tally(beat)
-  hit = Set.of(tally.turns())
-  empty =
-    Set.of(tally.turns().flat_map(turn => List.filled_by(5, at => turn + at - 2))).difference(hit)
+  empty = empty_turns_in_stretches(tally.turns())
 
-  // It stops where another dropout would be likely to turn up by chance.
-  strays_per_window = F64(empty.size * tally.contrast.other_hits) / tally.contrast.other_cells
+  // How many other dropouts would fall by chance in one more window on each of those turns.
+  per_window = F64(empty.size * tally.contrast.other_hits) / tally.contrast.other_cells
   var wide = beat
   for error in near_misses(record, beat, empty) {
-    if (2.0 * error - wide.window()) / beat.window() * strays_per_window > 0.5 { break }
+    if (2.0 * error - wide.window()) / beat.window() * per_window > most_by_chance { break }
     wide.columns = ((beat.period / (2.0 * error)).ceil() - 1.0).to_int_clamped(2, wide.columns)
   }
 

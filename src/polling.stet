@@ -7,7 +7,7 @@ import ./score { Contrast }
 const minute = 60_000
 pub const five_minutes = 300_000
 
-// How far the stamps may stray from one another, and still be taken for polling.
+// How far the stamps may spread, and still be taken for polling.
 const usual_spread = 5000
 
 // The stamps of tick n fall from `first + n * step` until `spread` after that.
@@ -220,9 +220,9 @@ fn Log.polled(seen: [Time], monitoring: Monitoring, tick: Int) -> Log? {
   ticks = try Ticks.of(seen, tick, tick / 2 - 1)
   numbers = try ticks.checked(seen, monitoring)
   var spans = List<Span>(), middles = List<Time>()
-  for run in numbers.spans {
-    first = try Time.of(ticks.middle(run.first) - tick / 2)
-    last = try Time.of(ticks.middle(run.last + 1) - tick / 2 - 1)
+  for range in numbers.spans {
+    first = try Time.of(ticks.middle(range.first) - tick / 2)
+    last = try Time.of(ticks.middle(range.last + 1) - tick / 2 - 1)
     spans.push(Span { first, last })
   }
 

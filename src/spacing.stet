@@ -6,16 +6,16 @@ import ./pauses
 import ./restarts
 import ./score { Contrast, Score, line_cost, min_repeats }
 
-// Periods below two ticks, or clearly below `shortest`, aren't tried.
+// Periods below twice the resolution, or clearly below `shortest`, aren't tried.
 fn is_too_short(record: Record, period: F64, shortest: Int) -> Bool {
-  record.ticks_in(period) < 2 or period < 0.99 * F64(shortest)
+  record.most_columns_in(period) < 2 or period < 0.99 * F64(shortest)
 }
 
 fn fraction(record: Record, beat: Beat, parts: Int) -> Beat {
   period = beat.period / F64(parts)
 
   // The beat's own repeats may all be logged early or late in their ticks, unlike the others.
-  columns = max(beat.columns / parts, min(record.ticks_in(period), fewest_columns))
+  columns = max(beat.columns / parts, min(record.most_columns_in(period), fewest_columns))
   record.refit(Beat { ..beat, period, columns })
 }
 
@@ -79,13 +79,13 @@ fn timer_that_pauses(record: Record, beat: Beat, step: Int, remainders: [Int]) -
 }
 
 // The multiple of the period whose few lines explain the dropouts best, if that's clearly better
-// than every turn does. A stray dropout on one of the other turns doesn't stop it. But if those
+// than every turn does. A chance dropout on one of the other turns doesn't stop it. But if those
 // lines only show when a timer pauses, it's that timer's spacing.
 fn best_multiple(record: Record, beat: Beat) -> Beat {
   tally = record.tally(beat)
   turns = tally.turns()
   [first, .., last] = turns else return beat
-  runs = record.monitored_turns(beat)
+  monitored = record.monitored_turns(beat)
   whole = tally.contrast
   var best_step = 1, best_lines: List<Int> = [0], to_beat = F64(whole.score())
 
@@ -95,7 +95,7 @@ fn best_multiple(record: Record, beat: Beat) -> Beat {
     var hits = 0, cells = 0
     for index, line in lines.first_items(most_lines) {
       hits += line.hits
-      for (from, to) in runs {
+      for (from, to) in monitored {
         cells += (to - line.remainder).ceil_div(step) - (from - line.remainder).ceil_div(step)
       }
 

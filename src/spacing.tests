@@ -36,7 +36,7 @@ test "a timer that often causes no dropout keeps its spacing" (seed: u8) {
   expect is_about(spacing_from(F64(period), expiries, [], monitoring), period)
 }
 
-test "a stray dropout halfway between two repeats doesn't halve the spacing" {
+test "a chance dropout halfway between two repeats doesn't halve the spacing" {
   expiries = timer(nonstop(2), period)
   found = spacing_from(F64(period / 2), expiries, [expiries[4] + period / 2], nonstop(2))
   expect is_about(found, period)
