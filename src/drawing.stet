@@ -1,6 +1,8 @@
 // Small pieces of SVG. Their classes are styled in style.html.
 import markup
 
+pub const style: Html = embed "style.html"
+
 pub data Point { x: F64, y: F64 }
 
 pub fn number(value: F64) -> Text { "{value.round_to(2)}" }
@@ -9,6 +11,14 @@ pub fn Point.pair(self) -> Text { "{number(@x)} {number(@y)}" }
 
 pub fn label(at: Point, class: Str, text: Str) -> Html {
   "<text class='{class}' x='{number(at.x)}' y='{number(at.y)}'>{text}</text>\n"
+}
+
+pub const line_height = 21.0
+
+pub fn paragraph(top: Point, class: Str, lines: [Text]) -> List<Html> {
+  List.filled_by(lines.size, i => {
+    label(Point { ..top, y: top.y + line_height * F64(i) }, class, lines[i])
+  })
 }
 
 // A label that keeps its runs of spaces, which may be all that tells two names apart.

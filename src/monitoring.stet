@@ -94,3 +94,8 @@ pub fn Monitoring.time_at(self, reading: Int) -> Time {
   index = @readings.partition_point(start => start <= reading) - 1
   @spans[index].first + reading - @readings[index]
 }
+
+// A *stray* is a dropout that nobody was monitoring.
+pub fn Monitoring.count_strays(self, dropouts: [Time]) -> Size {
+  dropouts.count(time => @reading_at(time) is none)
+}

@@ -8,6 +8,7 @@ test "spans are sorted, and joined if they overlap or touch" {
 }
 
 expect Monitoring.of([]) is none
+expect monitored([(0, 10), (20, 30)]).count_strays([-1, 0, 10, 15, 15, 30]) == 3
 
 test "the monitored clock counts each monitored moment once" (start: i8, others: List<(i8, u8)>) {
   var pairs: List<(Int, Int)> = [(Int(start), Int(start))]

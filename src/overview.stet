@@ -1,14 +1,14 @@
 // Lays out the picture of a log with branches, which has a panel for each.
 import markup
 import zone { Zone }
-import ./beat { Beat, fewest_columns }
 import ./cautions { Given }
-import ./chart { line_height, paragraph }
-import ./drawing { Point }
+import ./drawing { Point, line_height, paragraph }
+import ./keys { band_key, dot_key, special_kinds }
 import ./listing
 import ./score_plot
-import ./spiral { Kind, Spiral }
+import ./spiral { Spiral }
 import ./survey { Finding }
+import ./winding { Winding }
 
 const margin = 40.0
 const header_height = 150.0
@@ -26,22 +26,6 @@ const spiral_frame = spiral.Frame {
 
 const plot_frame = score_plot.Frame { left: 450.0, right: 740.0, top: 50.0, bottom: 310.0 }
 
-// The beat that a branch's spiral is wound at, and the caption that says so. Only a period that's
-// announced is given.
-fn winding(finding: Finding) -> (Beat, Str) {
-  if finding.rhythm() is some(rhythm) { return (rhythm.beat, "Wound at the rhythm's period.") }
-
-  extent = finding.job.branch.monitoring.extent()
-  arbitrary = "Wound at an arbitrary period."
-  alone = finding.alone else {
-    period = F64(extent.length()) / 2.0
-    return (Beat { anchor: F64(extent.first), period, columns: fewest_columns }, arbitrary)
-  }
-
-  trial = "Wound at the best trial period, so any line-up may be luck."
-  (chart.trial_winding(alone, extent.first), if alone.best is none { arbitrary } else { trial })
-}
-
 fn body(finding: Finding, clocks: Zone?) -> List<Html> {
   // The spiral has just this branch's dropouts, and picks out just the repeats that are announced.
   claim Spiral.dots.calls.size == 1
@@ -52,13 +36,14 @@ fn body(finding: Finding, clocks: Zone?) -> List<Html> {
   }
 
   branch = finding.job.branch
-  (beat, caption) = winding(finding)
+  Winding { beat, reason } =
+    Winding.of(finding.rhythm()?.beat, finding.alone, branch.monitoring.extent())
   wound = Spiral.new(beat, branch.dropouts, branch.monitoring, spiral_frame)
   repeats = finding.rhythm()?.times() else []
   var parts = wound.dots(branch.dropouts, branch.monitoring, repeats, clocks)
   parts.insert(0, wound.track(branch.monitoring))
 
-  var captions: List<Text> = [caption]
+  var captions: List<Text> = [winding.caption(reason)]
   if not wound.is_to_scale() {
     captions.push("Long before or after monitoring, time is squeezed.")
   }
@@ -85,12 +70,15 @@ fn lines(finding: Finding, given: Given) -> List<Html> {
 // Explains the band, the bar, and the kinds of dot that the panels have.
 fn legend(findings: [Finding]) -> List<Html> {
   y = 88.0
-  var parts = chart.band_key(Point { x: margin, y }) + chart.dot_key(Point { x: 370.0, y }, :other)
-  var kinds = List<Kind>()
-  if findings.any(finding => finding.rhythm() is not none) { kinds.push(:repeat) }
-  if findings.any(finding => not listing.not_scored(finding).is_empty()) { kinds.push(:stray) }
-  for index, kind in kinds {
-    parts += chart.dot_key(Point { x: 490.0 + 360.0 * F64(index), y }, kind)
+  var parts = band_key(Point { x: margin, y }) + dot_key(Point { x: 370.0, y }, :other)
+  has_rhythm = findings.any(finding => finding.rhythm() is not none)
+  has_strays = findings.any(finding => {
+    branch = finding.job.branch
+    branch.monitoring.count_strays(branch.dropouts) > 0
+  })
+
+  for index, kind in special_kinds(has_rhythm, has_strays) {
+    parts += dot_key(Point { x: 490.0 + 360.0 * F64(index), y }, kind)
   }
 
   parts + paragraph(Point { x: margin, y: y + 24.0 }, "note", [
@@ -131,7 +119,7 @@ pub fn svg(findings: [Finding], given: Given, clocks: Zone?) -> Text uses nothin
   picture: Html = """
     <svg xmlns="http://www.w3.org/2000/svg" viewBox="0 0 {width} {top}" width="{width}" height="{top}" role="img">
     <title>{headline}</title>
-    {chart.style}<rect width="{width}" height="{top}" fill="white"/>
+    {drawing.style}<rect width="{width}" height="{top}" fill="white"/>
     {drawing.label(Point { x: margin, y: 56.0 }, "title", headline)}
     {legend(findings)}
     {panels}</svg>

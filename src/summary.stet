@@ -40,7 +40,7 @@ pub fn evidence(analysis: Analysis) -> List<Text> {
 
 // A line on the dropouts that nobody was monitoring, if there are any.
 pub fn not_scored(dropouts: [Time], monitoring: Monitoring) -> List<Text> {
-  strays = dropouts.count(time => monitoring.reading_at(time) is none)
+  strays = monitoring.count_strays(dropouts)
   if strays > 0 { ["Not scored: {strays} outside the monitored spans."] } else { [] }
 }
 
