@@ -47,6 +47,26 @@ fn are_many_merged(dropouts: [Time], monitoring: Monitoring, bursts: Int) -> Boo
 const on_bursts =
   "Many dropouts were merged into bursts. To look for a faster timer, lower --burst."
 
+// The caution on polling, if it's due.
+fn polling_lines(analysis: Analysis, given: Given) -> List<Text> {
+  if not given.resolution and suspect_clock(analysis) is some(minutes) {
+    [on_polling(minutes)]
+  } else {
+    []
+  }
+}
+
+// The caution on bursts, if it's due.
+pub fn burst_lines(
+  dropouts: [Time],
+  monitoring: Monitoring,
+  analysis: Analysis,
+  given: Given,
+) -> List<Text> {
+  is_due = not given.burst and are_many_merged(dropouts, monitoring, analysis.bursts)
+  if is_due { [on_bursts] } else { [] }
+}
+
 // The lines that go under the headline.
 pub fn lines(
   dropouts: [Time],
@@ -62,14 +82,5 @@ pub fn lines(
       and (if is_merged { result[result.size - 1] == on_bursts })
   }
 
-  var found = List<Text>()
-  if not given.resolution and suspect_clock(analysis) is some(minutes) {
-    found.push(on_polling(minutes))
-  }
-
-  if not given.burst and are_many_merged(dropouts, monitoring, analysis.bursts) {
-    found.push(on_bursts)
-  }
-
-  found
+  polling_lines(analysis, given) + burst_lines(dropouts, monitoring, analysis, given)
 }

@@ -33,8 +33,11 @@ pub fn line(finding: Finding) -> Text { "{finding.job.name}: {verdict(finding)}.
 pub fn cautions_for(finding: Finding, given: Given) -> List<Text> {
   alone = finding.alone else return []
   branch = finding.job.branch
-  silenced = Given { ..given, resolution: given.resolution or finding.is_doubtful() }
-  cautions.lines(branch.dropouts, branch.monitoring, alone, silenced)
+  if finding.is_doubtful() {
+    cautions.burst_lines(branch.dropouts, branch.monitoring, alone, given)
+  } else {
+    cautions.lines(branch.dropouts, branch.monitoring, alone, given)
+  }
 }
 
 pub fn not_scored(finding: Finding) -> List<Text> {
