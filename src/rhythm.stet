@@ -55,10 +55,10 @@ pub fn Rhythm.of(beat: Beat, bursts: Bursts) -> Rhythm {
 
 // The same rhythm with the score of all its timer's runs, if it restarts and that's higher.
 pub fn Rhythm.scored_by_runs(self, from_gaps: Account?) -> Rhythm? {
-  claim every bursts: Bursts {
-    if @is_from(bursts) and identical(from_gaps, account_from_gaps(bursts.record())) {
-      if result is some(rhythm) { rhythm.is_from(bursts) }
-    }
+  claim if result is some(rhythm) {
+    identical(rhythm.beat, @beat)
+      and rhythm.repeats == @repeats
+      and rhythm.score == restarts.score_at(from_gaps, @beat.period)
   }
 
   score = restarts.score_at(from_gaps, @beat.period)
