@@ -39,7 +39,7 @@
 ### Reading the files
 - A line ends with LF, CR LF or CR.
 - Times are cut to the millisecond. A date and time may have any number of decimals. Unix seconds
-  may have up to nine, not counting zeros at the end, or three after the year 2262.
+  may have up to nine, not counting zeros at the end, or three if they're over 292 years from 1970.
 - A local time's second may only be 60 at 23:59:60 on June 30 or December 31. A leap second at
   another hour of the clock needs its offset.
 - A span includes both of its ends. One with a name needs its commas.
@@ -59,7 +59,6 @@
   period is divided by at most the number of bursts plus 1,000.
 
 ### Bursts and repeats
-- A dropout outside every monitored span is drawn, but it isn't scored, and the summary counts it.
 - A burst is timed by its first dropout, and its gaps are measured in monitored time. A `--burst` of
   two ticks or more is rounded down to whole ticks, and any is cut to a quarter of `--shortest`.
 - A repeat is a turn with a burst that starts on the beat, and its red dot is that burst's first
@@ -101,7 +100,6 @@
   they include two at one time or on one tick, and any on an edge tick that isn't scored.
 
 ### The chart
-- With no rhythm, the spiral is wound at the best trial period, and the legend says so.
 - The time before the first span gets at most half as much room as the spans with their gaps, and so
   does the time after the last. If it needs more, its far end is squeezed, and the legend says so.
   A dot there keeps its angle and its order.

@@ -18,5 +18,17 @@ def check_example(heading):
     assert (result.returncode, result.stderr) == (0, textwrap.dedent(printed)), result
 
 
+check_example("Searching a log")
 check_example("Local times")
 check_example("Branches")
+
+# The log that's said to have no rhythm has none.
+result = run_program("examples/random.txt", "examples/spans.txt")
+assert result.stderr.startswith("No rhythm found.\n"), result.stderr
+
+# The lines that are shown of each input are its first.
+excerpts = re.findall(r"`(examples/\S+)`\sbegins:\n\n(.*?\n)\n", readme, re.S)
+assert len(excerpts) == 4, excerpts
+for name, lines in excerpts:
+    with open(name, encoding="utf-8") as file:
+        assert file.read().startswith(textwrap.dedent(lines)), name
