@@ -3,7 +3,7 @@
 part busy_polls
 
 import random
-import ./beat { Beat, Record }
+import ./beat { Record }
 import ./chance
 import ./fitting { best_beat, fit_rhythm, is_earned }
 import ./folding { Peak, Search }

@@ -1,5 +1,5 @@
 import ./monitoring { Monitoring, Time }
-import ./samples { day, hour, minute, noise, nonstop, office_hours, polled, second, timer }
+import ./samples { hour, minute, noise, nonstop, office_hours, polled, second, timer }
 
 fn likely_periods(times: [Time], monitoring: Monitoring, tick: Int) -> List<F64> {
   record = Record { times: polled(times, tick), monitoring, resolution: max(tick, second), tick }
